@@ -1,0 +1,64 @@
+// The chain of islands, the places that people have on them, and who sails between them.
+import random { Rng }
+
+pub const island_count = 5
+pub const island_size = 24
+pub const population = island_count * island_size
+pub const crossing_count = island_count - 1
+
+// Islands are numbered from west to east.
+pub type Island = Int where 0 <= it < island_count
+
+// Crossing n is the sea between islands n and n + 1.
+pub type Crossing = Int where 0 <= it < crossing_count
+
+// Every generation has one person in each place. The first island has the first places, and so on.
+pub type Place = Int where 0 <= it < population
+
+// Whether each crossing is open.
+pub type Seas = [Bool; crossing_count]
+
+pub const all_open: Seas = [true; crossing_count]
+
+// How often, in generations, somebody wants to sail from an island to a given neighbor.
+const generations_per_voyage = 2
+
+pub fn island_of(place: Place) -> Island { place / island_size }
+
+// A person's wish to move to the next island, which they get if the crossing is open.
+pub data Voyage { traveler: Place, to: Island } where (to - island_of(traveler)).abs() == 1
+
+pub fn Voyage.crossing(self) -> Crossing { min(island_of(@traveler), @to) }
+
+// Picks those of a generation who want to sail: at most one from each island in each direction.
+pub fn plan_voyages(edit rng: Rng) -> List<Voyage> {
+  var voyages = List<Voyage>()
+  for island in 0..island_count {
+    for to in [island - 1, island + 1] {
+      if not (0 <= to < island_count) or rng.below(generations_per_voyage) != 0 { continue }
+      traveler = island * island_size + rng.below(island_size)
+      if voyages.all(voyage => voyage.traveler != traveler) {
+        voyages.push(Voyage { traveler, to })
+      }
+    }
+  }
+
+  voyages
+}
+
+// Whether somebody who was born on one island could be living on another.
+pub spec fn is_reachable(from: Int, to: Int, seas: Seas) -> Bool {
+  to == from
+    or (0 <= from < crossing_count and to == from + 1 and seas[from])
+    or (0 <= to < crossing_count and to == from - 1 and seas[to])
+}
+
+// The island where the person who was born in this place settles down.
+pub fn home_of(place: Place, voyages: [Voyage], seas: Seas) -> Island {
+  claim is_reachable(island_of(place), result, seas)
+
+  match voyages.first_where(voyage => voyage.traveler == place) {
+    some(voyage) if seas[voyage.crossing()] => voyage.to
+    else => island_of(place)
+  }
+}
