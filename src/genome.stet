@@ -12,9 +12,8 @@ pub data Chromosome { start: Size, end: Size } where start + 2 <= end <= genome_
 pub const genome_size = 36
 
 pub const chromosomes = [
-  Chromosome { start: 0, end: 16 },
-  Chromosome { start: 16, end: 28 },
-  Chromosome { start: 28, end: genome_size },
+  Chromosome { start: 0, end: 21 },
+  Chromosome { start: 21, end: genome_size },
 ]
 
 pub type Side = first | second

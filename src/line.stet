@@ -1,0 +1,61 @@
+// What has become of one founder's family.
+import ./genome { Founder }
+import ./person { Person }
+
+// How many living people descend from a founder, and how many of those carry any of their genes.
+pub data Tally { descendants: Size, carriers: Size }
+
+pub fn Tally.of(founder: Founder, people: [Person]) -> Tally {
+  claim result.descendants == people.count(someone => someone.ancestors[founder])
+  claim result.carriers == people.count(someone => someone.genome.has_piece_of(founder))
+  claim result.carriers <= result.descendants
+
+  var descendants: Size = 0, carriers: Size = 0
+  for someone in people {
+    if someone.descends_from(founder) { descendants += 1 }
+    if someone.carries(founder) { carriers += 1 }
+  }
+
+  Tally { descendants, carriers }
+}
+
+pub type Fate = undecided | ended | universal
+
+// Whether this is the truth about a founder, given everyone who's alive.
+pub spec fn is_true_fate(fate: Fate, founder: Founder, people: [Person]) -> Bool {
+  (fate == :universal) == (every someone in people { someone.ancestors[founder] })
+    and (fate == :ended) == (every someone in people { not someone.ancestors[founder] })
+}
+
+pub type Line {
+  pub readonly tally: Tally = Tally { descendants: 1, carriers: 1 },
+  pub readonly fate: Fate = :undecided,
+  // The generation in which the line met its fate.
+  pub readonly since: Size = 0,
+  // The first generation in which nobody carried the founder's genes.
+  pub readonly genes_lost_in: Size? = none,
+}
+
+pub fn Line.new() -> Line { Line {} }
+
+// Brings the line up to date with the people of generation `number`.
+pub fn Line.record(edit self, founder: Founder, people: [Person], number: Size) {
+  require people.size > 0
+  claim is_true_fate(@fate, founder, people)
+  claim @since == if @fate == old @fate { old @since } else { number }
+
+  @tally = Tally.of(founder, people)
+  fate: Fate = if @tally.descendants == people.size {
+    :universal
+  } else if @tally.descendants == 0 {
+    :ended
+  } else {
+    :undecided
+  }
+
+  if fate != @fate { (@fate, @since) = (fate, number) }
+  if @tally.carriers == 0 and @genes_lost_in is none { @genes_lost_in = number }
+}
+
+// A ghost is an ancestor of everyone, whose genes nobody carries.
+pub fn Line.is_ghost(self) -> Bool { @fate == :universal and @tally.carriers == 0 }

@@ -1,0 +1,68 @@
+import ./generation { Couple }
+import ./line { Fate, Tally }
+
+// A plain model of descent, which knows only who each person's parents were. `family_tree` has the
+// parents of each generation in turn. It returns whether the person in each place is a descendant.
+fn descendants_by_family_tree(founder: Int, family_tree: [List<Couple>]) -> List<Bool> {
+  var is_descendant = List.filled_by(population, place => place == founder)
+  for parents in family_tree {
+    is_descendant = parents.map(couple => is_descendant[couple.one] or is_descendant[couple.other])
+  }
+
+  is_descendant
+}
+
+// In each step a crossing may be opened or closed, and then a generation passes.
+test "a line's numbers and dates agree with the family tree" (
+  seed: u64,
+  founder: islands.Place,
+  steps: [Crossing?; 32],
+) {
+  var world = World.new(seed), family_tree = List<List<Couple>>()
+  var fate: Fate = :undecided, since = 0, genes_lost_in: Int? = none
+  for step in steps {
+    if step is some(crossing) { world.toggle(crossing) }
+    world.advance()
+    family_tree.push(world.living.parents)
+    is_descendant = descendants_by_family_tree(founder, family_tree)
+
+    var carriers = 0
+    for place, someone in world.living.people {
+      expect someone.descends_from(founder) == is_descendant[place]
+      if [someone.genome.first, someone.genome.second].any(strand => {
+        strand.any(piece => piece.founder == founder)
+      }) {
+        expect is_descendant[place]
+        carriers += 1
+      }
+    }
+
+    if fate == :undecided and not is_descendant.has(true) { (fate, since) = (:ended, world.number) }
+    if fate == :undecided and not is_descendant.has(false) {
+      (fate, since) = (:universal, world.number)
+    }
+
+    if carriers == 0 and genes_lost_in is none { genes_lost_in = world.number }
+    found = world.lines[founder]
+    expect found.tally == Tally { descendants: is_descendant.count(is_one => is_one), carriers }
+    expect found.fate == fate and found.since == since and found.genes_lost_in == genes_lost_in
+  }
+}
+
+test "with every sea closed, nobody travels or becomes everybody's ancestor" {
+  var world = World.new(1)
+  for crossing in 0..islands.crossing_count { world.toggle(crossing) }
+  for _ in 0..100 { world.advance() }
+  expect world.travelers == 0 and world.lines.all(found => found.fate != :universal)
+}
+
+test "a universal ancestor comes within 30 generations, and many are ghosts by 60" {
+  var world = World.new(u64(each(0..10)))
+  for _ in 0..30 { world.advance() }
+  expect world.lines.any(found => found.fate == :universal)
+
+  for _ in 0..30 { world.advance() }
+  expect world.lines.all(found => found.fate != :undecided)
+  expect 80 <= world.lines.count(found => found.fate == :universal) <= 112
+  expect 15 <= world.lines.count(found => found.is_ghost()) <= 60
+}
