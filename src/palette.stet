@@ -1,0 +1,25 @@
+// The colors and marks. Each kind of person has a shape too, for those who can't tell the colors.
+import extra/tui { Color, Style }
+
+pub const night: Color = :numbered(233)
+pub const slate: Color = :numbered(236)
+pub const gray: Color = :numbered(246)
+pub const white: Color = :numbered(255)
+pub const gold: Color = :numbered(220)
+pub const pink: Color = :numbered(205)
+pub const deep_water: Color = :numbered(17)
+pub const shallows: Color = :numbered(25)
+pub const grass: Color = :numbered(22)
+
+// How a living person is related to the chosen founder.
+pub table Kinship | mark: Str | color: Color {
+  unrelated       | "○"       | :numbered(108)
+  descendant      | "●"       | gold
+  carrier         | "◆"       | pink
+}
+
+pub fn ink(color: Color, background: Color = night) -> Style { Style { color, background } }
+
+pub fn bold(color: Color, background: Color = night) -> Style {
+  Style { color, background, bold: true }
+}
