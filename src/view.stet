@@ -1,7 +1,10 @@
 // What the screen shows, and what each key does.
 import extra/term_ui as ui
+import extra/tui { Run }
 import ./app { App }
+import ./names
 import ./palette { bold, ink }
+import ./roll
 import ./sea_map
 
 const min_columns = 80
@@ -11,7 +14,7 @@ const years_per_generation = 25
 // This runs again after every key or timer, so change the state only inside a handler.
 pub fn show(edit exhibit: App) {
   if ui.every("tick", app.tick) { exhibit.on_tick() }
-  if ui.is_pressed(:char('q')) { ui.quit() }
+  handle_keys(edit exhibit)
 
   ui.with_size((columns, rows) => {
     if columns < min_columns or rows < min_rows {
@@ -22,9 +25,28 @@ pub fn show(edit exhibit: App) {
   })
 }
 
+fn handle_keys(edit exhibit: App) {
+  if ui.is_pressed(:left) { exhibit.chosen = roll.neighbor(exhibit.chosen, :left) }
+  if ui.is_pressed(:right) { exhibit.chosen = roll.neighbor(exhibit.chosen, :right) }
+  if ui.is_pressed(:up) { exhibit.chosen = roll.neighbor(exhibit.chosen, :up) }
+  if ui.is_pressed(:down) { exhibit.chosen = roll.neighbor(exhibit.chosen, :down) }
+  if ui.is_pressed(:char(' ')) or ui.is_pressed(:enter) { exhibit.toggle_running() }
+  if is_letter_pressed('n') { exhibit.next_generation() }
+  if is_letter_pressed('r') { exhibit.start_over() }
+  if is_letter_pressed('q') { ui.quit() }
+}
+
+// Somebody may have left Caps Lock on.
+fn is_letter_pressed(letter: Char) -> Bool {
+  ui.is_pressed(:char(letter)) or ui.is_pressed(:char(letter.upper_ascii()))
+}
+
 fn screen(exhibit: App) {
   title(exhibit)
   ui.canvas((edit frame) => sea_map.draw(edit frame, exhibit))
+  ui.canvas(height: :fixed(roll.rows + 1), (edit frame) => roll.draw(edit frame, exhibit))
+  ui.label("Following {names.founder_in_full(exhibit.chosen)}", align: :center)
+  key_line(exhibit)
 }
 
 fn title(exhibit: App) {
@@ -34,5 +56,25 @@ fn title(exhibit: App) {
     ui.spacer()
     ui.label("Generation {number}", style: bold(palette.white))
     ui.label(" · year {(number * years_per_generation).with_commas()}", style: ink(palette.gray))
+  })
+}
+
+fn key_line(exhibit: App) {
+  keys = [
+    ("←↑↓→", "founder"),
+    ("Space", if exhibit.is_running { "pause" } else { "play " }),
+    ("n", "next"),
+    ("r", "restart"),
+    ("q", "quit"),
+  ]
+
+  var runs = List<Run>()
+  for (key, action) in keys {
+    runs.push(Run { text: " {key}", style: bold(palette.white, palette.slate) })
+    runs.push(Run { text: " {action} ", style: ink(palette.gray, palette.slate) })
+  }
+
+  ui.column(style: ink(palette.gray, palette.slate), () => {
+    ui.styled_text(runs, wraps: false, align: :center)
   })
 }

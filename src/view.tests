@@ -1,6 +1,10 @@
 // A Session runs the view with no terminal.
 import extra/tui { Frame }
 
+const left = "\x1b[D"
+const right = "\x1b[C"
+const down = "\x1b[B"
+
 type Visit { exhibit: App, session: ui.Session }
 
 fn Visit.new(size: (Int, Int) = (80, 24)) -> Visit {
@@ -15,6 +19,11 @@ fn Visit.frame(edit self) -> Frame {
 
 fn Visit.text(edit self) -> Text { @frame().text() }
 
+fn Visit.press(edit self, keys: Str) {
+  @session.send_keys(keys)
+  _ = @frame()
+}
+
 fn Visit.wait(edit self, time: Duration) {
   for _ in 0..time.ms() / app.tick.ms() {
     @session.advance(app.tick)
@@ -24,10 +33,56 @@ fn Visit.wait(edit self, time: Duration) {
 
 test "a generation passes every two and a half seconds" {
   var visit = Visit.new()
+  visit.press(" ")
   visit.wait(2400ms)
   expect visit.text().contains("Generation 0 · year 0")
   visit.wait(100ms)
   expect visit.text().contains("Generation 1 · year 25")
+}
+
+test "time stands still before Space, and after a second Space" {
+  var visit = Visit.new()
+  visit.wait(3s)
+  expect visit.exhibit.world.number == 0
+  visit.press(" ")
+  visit.wait(3s)
+  visit.press(" ")
+  visit.wait(3s)
+  expect visit.exhibit.world.number == 1
+}
+
+test "the arrows choose a founder at any time, and don't change history" {
+  var visit = Visit.new(), untouched = Visit.new()
+  visit.exhibit.chosen = 0
+  visit.press(right + down)
+  expect visit.text().contains("Dala of Aru")
+  visit.press("nnn" + left + left)
+  expect visit.text().contains("Zaneth of Eleth")
+  untouched.press("NNN")
+  expect visit.exhibit.world.living.parents == untouched.exhibit.world.living.parents
+}
+
+test "the roll marks each founder's fate" {
+  var visit = Visit.new()
+  visit.press("n".repeat(25))
+  lines = visit.exhibit.world.lines
+  text = visit.text()
+
+  // Each mark is in the legend once too.
+  expect text.count("•") - 1 == lines.count(family => family.fate == :undecided)
+  expect text.count("×") - 1 == lines.count(family => family.fate == :ended)
+  expect text.count("☼") - 1 == lines.count(family => family.is_ghost())
+  expect text.count("☼") + text.count("♦") - 2 == lines.count(family => family.fate == :universal)
+}
+
+test "r starts a different world, which waits" {
+  var visit = Visit.new()
+  visit.press(" n")
+  parents = copy visit.exhibit.world.living.parents
+  visit.press("r")
+  expect visit.exhibit.world.number == 0 and not visit.exhibit.is_running
+  visit.press("n")
+  expect visit.exhibit.world.living.parents != parents
 }
 
 test "a window that's too small says what it needs" {

@@ -1,0 +1,80 @@
+// The roll of founders: a mark for each under their island, which shows how their line stands.
+import extra/tui { Color, Frame }
+import ./app { App }
+import ./genome { Founder }
+import ./islands { island_of, island_size, population }
+import ./line { Line }
+import ./palette { bold, ink }
+import ./sea_map
+
+// Founders are listed in columns of this many.
+pub const rows = 2
+
+pub table Standing | mark: Str | color: Color  | meaning: Str {
+  living           | "•"       | palette.white | "line goes on"
+  ended            | "×"       | palette.gray  | "ended"
+  universal        | "♦"       | palette.pink  | "everybody's ancestor"
+  ghost            | "☼"       | palette.gold  | "and no genes left"
+}
+
+pub fn standing(family: Line) -> Standing {
+  claim (result is :universal | :ghost) == (family.fate == :universal)
+  claim (result == :ended) == (family.fate == :ended)
+
+  match family.fate {
+    :undecided => :living
+    :ended => :ended
+    :universal => if family.is_ghost() { :ghost } else { :universal }
+  }
+}
+
+pub type Direction = left | right | up | down
+
+// The founder who's next to this one on the roll, which wraps around at its edges.
+pub fn neighbor(founder: Founder, direction: Direction) -> Founder {
+  row = founder % rows
+  match direction {
+    :left => (founder - rows).floor_mod(population)
+    :right => (founder + rows) % population
+    :up => founder - row + (row - 1).floor_mod(rows)
+    :down => founder - row + (row + 1) % rows
+  }
+}
+
+// Draws the marks, and a row below them that says what they mean.
+pub fn draw(edit frame: Frame, exhibit: App) {
+  for row in 0..=rows {
+    frame.put(0, row, " ".repeat(frame.columns), ink(palette.gray, palette.slate))
+  }
+
+  step = max(frame.columns / 80, 1)
+  for founder in 0..population {
+    from_middle = (founder % island_size - island_size / 2).floor_div(rows)
+    column = sea_map.middle_column(island_of(founder), frame.columns) + from_middle * step
+    status = standing(exhibit.world.lines[founder])
+    style = tui.Style { ..ink(status.color, palette.slate), reverse: founder == exhibit.chosen }
+    frame.put(column, founder % rows, status.mark, style)
+  }
+
+  frame.put(1, rows, "Founders:", bold(palette.gray, palette.slate))
+  for status in Standing.all {
+    frame.append("  {status.mark} ", ink(status.color, palette.slate))
+    frame.append(status.meaning, ink(palette.gray, palette.slate))
+  }
+}
+
+test "each arrow undoes its opposite" {
+  founder = each(0..population)
+  expect neighbor(neighbor(founder, :left), :right) == founder
+  expect neighbor(neighbor(founder, :up), :down) == founder
+}
+
+test "the arrows reach every founder" {
+  var seen = Set<Founder>(), founder: Founder = 0
+  for _ in 0..population / rows {
+    seen.extend([founder, neighbor(founder, :down)])
+    founder = neighbor(founder, :right)
+  }
+
+  expect seen.size == population
+}
