@@ -1,7 +1,7 @@
 // The exhibit: a world, the founder who's being followed in it, and the passing of time.
 import random { Rng }
 import ./genome { Founder }
-import ./islands { population }
+import ./islands { Crossing, population }
 import ./world { World }
 
 pub const tick = 100ms
@@ -25,6 +25,8 @@ pub fn App.new(seed: u64) -> App {
 pub fn App.start_over(edit self) { self = App.new(@rng.next()) }
 
 pub fn App.toggle_running(edit self) { @is_running = not @is_running }
+
+pub fn App.toggle_crossing(edit self, crossing: Crossing) { @world.toggle(crossing) }
 
 pub fn App.on_tick(edit self) {
   if not @is_running { return }

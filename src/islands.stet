@@ -30,6 +30,8 @@ pub data Voyage { traveler: Place, to: Island } where (to - island_of(traveler))
 
 pub fn Voyage.crossing(self) -> Crossing { min(island_of(@traveler), @to) }
 
+pub fn Voyage.is_eastward(self) -> Bool { @to > island_of(@traveler) }
+
 // Picks those of a generation who want to sail: at most one from each island in each direction.
 pub fn plan_voyages(edit rng: Rng) -> List<Voyage> {
   var voyages = List<Voyage>()

@@ -11,10 +11,10 @@ import ./sea_map
 pub const rows = 2
 
 pub table Standing | mark: Str | color: Color  | meaning: Str {
-  living           | "•"       | palette.white | "line goes on"
+  living           | "•"       | palette.white | "spreading"
   ended            | "×"       | palette.gray  | "ended"
   universal        | "♦"       | palette.pink  | "everybody's ancestor"
-  ghost            | "☼"       | palette.gold  | "and no genes left"
+  ghost            | "☼"       | palette.gold  | "same, genes lost"
 }
 
 pub fn standing(family: Line) -> Standing {

@@ -1,9 +1,12 @@
-// Draws the islands and the people on them.
+// Draws the islands, the people on them and the crossings between them.
 import extra/tui { Color, Frame }
 import ./app { App }
 import ./genome { Founder }
-import ./islands { Island, Place, island_count, island_of, island_size }
-import ./palette { Kinship, ink }
+import ./islands {
+  Crossing, Island, Place, Voyage, crossing_count, island_count, island_of, island_size,
+}
+import ./names
+import ./palette { Kinship, bold, ink }
 import ./person { Person }
 
 const people_in_row = [3, 4, 5, 5, 4, 3]
@@ -26,6 +29,13 @@ pub fn middle_column(island: Island, columns: Int) -> Int {
   (2 * island + 1) * columns / (2 * island_count)
 }
 
+fn strait_column(crossing: Crossing, columns: Int) -> Int {
+  (crossing + 1) * columns / island_count
+}
+
+// The age at which travelers put to sea. Until then they're shown at home.
+const sailing_age = 5
+
 // The size of the map, and the columns and rows from one person to the next.
 data Layout { columns: Int, rows: Int, step_x: Int, step_y: Int }
 
@@ -46,6 +56,16 @@ fn Layout.cell_of(self, place: Place) -> (Int, Int) {
   (half_steps, row) = spots[place % island_size]
   column = middle_column(island, @columns) + (half_steps * @step_x).floor_div(2)
   (column, @top_row(island) + row * @step_y)
+}
+
+// Where a boat's left half is at this age. Those that sail east keep a row north of the others.
+fn Layout.boat_cell(self, voyage: Voyage, age: Int) -> (Int, Int) {
+  crossing = voyage.crossing()
+  west = middle_column(crossing, @columns) + 3 * @step_x
+  east = middle_column(crossing + 1, @columns) - 3 * @step_x - 1
+  sailed = (east - west + 1) * (age - sailing_age) / (app.ticks_per_generation - sailing_age)
+  row = @top_row(0) + 3 * @step_y
+  if voyage.is_eastward() { (west + sailed, row - 1) } else { (east - sailed, row) }
 }
 
 // The color of the ground or the water in half of a cell. An island is an oval with a wavy coast.
@@ -75,13 +95,62 @@ pub fn kinship(someone: Person, founder: Founder) -> Kinship {
   if someone.descends_from(founder) { :descendant } else { :unrelated }
 }
 
-pub fn draw(edit frame: Frame, app: App) {
+pub fn draw(edit frame: Frame, exhibit: App) {
   layout = Layout.of(frame)
   draw_terrain(edit frame, layout)
-  for place, someone in app.world.living.people {
-    (column, row) = layout.cell_of(place)
-    kin = kinship(someone, app.chosen)
-    frame.put(column, row, kin.mark, ink(kin.color, palette.grass))
+  for crossing in 0..crossing_count {
+    if not exhibit.world.seas[crossing] { draw_barrier(edit frame, layout, crossing) }
+  }
+
+  for place, someone in exhibit.world.living.people {
+    kin = kinship(someone, exhibit.chosen)
+    if voyage_under_way(exhibit, place) is some(voyage) {
+      draw_boat(edit frame, layout.boat_cell(voyage, exhibit.age), voyage, kin)
+    } else {
+      (column, row) = layout.cell_of(place)
+      frame.put(column, row, kin.mark, ink(kin.color, palette.grass))
+    }
+  }
+}
+
+fn voyage_under_way(exhibit: App, place: Place) -> Voyage? {
+  if exhibit.age < sailing_age { return none }
+  voyage = try exhibit.world.living.voyages.first_where(planned => planned.traveler == place)
+  if exhibit.world.seas[voyage.crossing()] { voyage } else { none }
+}
+
+fn draw_boat(edit frame: Frame, cell: (Int, Int), voyage: Voyage, kin: Kinship) {
+  (column, row) = cell
+  boat = if voyage.is_eastward() { "{kin.mark}»" } else { "«{kin.mark}" }
+  color = if kin == :unrelated { palette.white } else { kin.color }
+  frame.put(column, row, boat, bold(color, palette.deep_water))
+}
+
+fn draw_barrier(edit frame: Frame, layout: Layout, crossing: Crossing) {
+  column = strait_column(crossing, layout.columns)
+  for row in 0..layout.rows {
+    frame.put(column, row, "╳", bold(palette.red, palette.deep_water))
+  }
+}
+
+// Draws the row below the map, which names each island and the key for each crossing.
+pub fn draw_labels(edit frame: Frame, seas: islands.Seas) {
+  frame.put(0, 0, " ".repeat(frame.columns), ink(palette.white, palette.deep_water))
+  for island in 0..island_count {
+    name = names.island(island)
+    column = middle_column(island, frame.columns) - name.size / 2
+    frame.put(column, 0, name, bold(palette.white, palette.deep_water))
+  }
+
+  for crossing in 0..crossing_count {
+    (state, color) = if seas[crossing] { ("open", palette.sky) } else { ("closed", palette.red) }
+    column = strait_column(crossing, frame.columns) - state.size / 2 - 1
+    frame.put(column, 0, "{crossing + 1}", tui.Style {
+      ..bold(color, palette.deep_water),
+      reverse: true,
+    })
+
+    frame.append(" {state}", ink(color, palette.deep_water))
   }
 }
 

@@ -2,6 +2,7 @@
 import extra/term_ui as ui
 import extra/tui { Run }
 import ./app { App }
+import ./islands
 import ./names
 import ./palette { bold, ink }
 import ./roll
@@ -30,6 +31,10 @@ fn handle_keys(edit exhibit: App) {
   if ui.is_pressed(:right) { exhibit.chosen = roll.neighbor(exhibit.chosen, :right) }
   if ui.is_pressed(:up) { exhibit.chosen = roll.neighbor(exhibit.chosen, :up) }
   if ui.is_pressed(:down) { exhibit.chosen = roll.neighbor(exhibit.chosen, :down) }
+  for crossing in 0..islands.crossing_count {
+    if ui.is_pressed(:char(Char('1' + u8(crossing)))) { exhibit.toggle_crossing(crossing) }
+  }
+
   if ui.is_pressed(:char(' ')) or ui.is_pressed(:enter) { exhibit.toggle_running() }
   if is_letter_pressed('n') { exhibit.next_generation() }
   if is_letter_pressed('r') { exhibit.start_over() }
@@ -44,6 +49,7 @@ fn is_letter_pressed(letter: Char) -> Bool {
 fn screen(exhibit: App) {
   title(exhibit)
   ui.canvas((edit frame) => sea_map.draw(edit frame, exhibit))
+  ui.canvas(height: :fixed(1), (edit frame) => sea_map.draw_labels(edit frame, exhibit.world.seas))
   ui.canvas(height: :fixed(roll.rows + 1), (edit frame) => roll.draw(edit frame, exhibit))
   ui.label("Following {names.founder_in_full(exhibit.chosen)}", align: :center)
   key_line(exhibit)
@@ -62,6 +68,7 @@ fn title(exhibit: App) {
 fn key_line(exhibit: App) {
   keys = [
     ("←↑↓→", "founder"),
+    ("1-4", "seas"),
     ("Space", if exhibit.is_running { "pause" } else { "play " }),
     ("n", "next"),
     ("r", "restart"),

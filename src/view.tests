@@ -62,6 +62,16 @@ test "the arrows choose a founder at any time, and don't change history" {
   expect visit.exhibit.world.living.parents == untouched.exhibit.world.living.parents
 }
 
+test "a digit closes its own crossing, and opens it again" {
+  crossing = each(0..4)
+  var visit = Visit.new(), expected = islands.all_open
+  expected[crossing] = false
+  visit.press("{crossing + 1}")
+  expect visit.exhibit.world.seas == expected and visit.text().contains("{crossing + 1} closed")
+  visit.press("{crossing + 1}")
+  expect visit.exhibit.world.seas == islands.all_open and not visit.text().contains("closed")
+}
+
 test "the roll marks each founder's fate" {
   var visit = Visit.new()
   visit.press("n".repeat(25))
