@@ -8,6 +8,7 @@ pub const white: Color = :numbered(255)
 pub const gold: Color = :numbered(220)
 pub const pink: Color = :numbered(205)
 pub const red: Color = :numbered(203)
+pub const maroon: Color = :numbered(52)
 pub const sky: Color = :numbered(117)
 pub const deep_water: Color = :numbered(17)
 pub const shallows: Color = :numbered(25)

@@ -3,7 +3,7 @@ import extra/term_ui as ui
 import extra/tui { Run }
 import ./app { App }
 import ./islands
-import ./names
+import ./news
 import ./palette { bold, ink }
 import ./roll
 import ./sea_map
@@ -51,7 +51,8 @@ fn screen(exhibit: App) {
   ui.canvas((edit frame) => sea_map.draw(edit frame, exhibit))
   ui.canvas(height: :fixed(1), (edit frame) => sea_map.draw_labels(edit frame, exhibit.world.seas))
   ui.canvas(height: :fixed(roll.rows + 1), (edit frame) => roll.draw(edit frame, exhibit))
-  ui.label("Following {names.founder_in_full(exhibit.chosen)}", align: :center)
+  banner(news.banner(exhibit.world, exhibit.chosen))
+  ui.label(news.bulletin(exhibit.world), style: ink(palette.sky), align: :center)
   key_line(exhibit)
 }
 
@@ -62,6 +63,19 @@ fn title(exhibit: App) {
     ui.spacer()
     ui.label("Generation {number}", style: bold(palette.white))
     ui.label(" · year {(number * years_per_generation).with_commas()}", style: ink(palette.gray))
+  })
+}
+
+table banner_style(kind: news.Announcement) -> tui.Style {
+  :just_founded or :spreading => ink(palette.white)
+  :ended                      => ink(palette.white, palette.maroon)
+  :universal or :ghost        => ink(palette.night, palette.gold)
+}
+
+fn banner(shown: news.Banner) {
+  ui.column(style: banner_style(shown.kind), () => {
+    ui.label(shown.headline, style: tui.Style { bold: true }, align: :center)
+    ui.label(shown.detail, align: :center)
   })
 }
 

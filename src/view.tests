@@ -85,6 +85,18 @@ test "the roll marks each founder's fate" {
   expect text.count("☼") + text.count("♦") - 2 == lines.count(family => family.fate == :universal)
 }
 
+test "the screen announces a universal ancestor just when the map has nobody else" {
+  var visit = Visit.new(), was_announced = false
+  for _ in 0..40 {
+    visit.press("n")
+    text = visit.text()
+    was_announced = text.contains("is everybody's ancestor")
+    expect was_announced == not text.contains("○")
+  }
+
+  expect was_announced
+}
+
 test "r starts a different world, which waits" {
   var visit = Visit.new()
   visit.press(" n")
