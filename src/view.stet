@@ -5,6 +5,7 @@ import ./app { App }
 import ./islands
 import ./news
 import ./palette { bold, ink }
+import ./panel
 import ./roll
 import ./sea_map
 
@@ -52,6 +53,10 @@ fn screen(exhibit: App) {
   ui.canvas(height: :fixed(1), (edit frame) => sea_map.draw_labels(edit frame, exhibit.world.seas))
   ui.canvas(height: :fixed(roll.rows + 1), (edit frame) => roll.draw(edit frame, exhibit))
   banner(news.banner(exhibit.world, exhibit.chosen))
+  ui.canvas(
+    height: :fixed(panel.rows),
+    (edit frame) => panel.draw(edit frame, exhibit.world, exhibit.chosen),
+  )
   ui.label(news.bulletin(exhibit.world), style: ink(palette.sky), align: :center)
   key_line(exhibit)
 }

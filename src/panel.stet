@@ -1,0 +1,107 @@
+// The chosen founder's numbers, and what's left of their chromosomes.
+import arrays
+import extra/tui { Frame }
+import ./genome { Founder, chromosomes, genome_size }
+import ./islands { population }
+import ./palette { Kinship, ink }
+import ./person { Person }
+import ./world { World }
+
+pub const rows = 5
+pub const columns = 54
+
+const value_column = 15
+const bar_width = 24
+
+// Which pieces of a pair of chromosome sets to light up.
+data Lights {
+  first: [Bool; genome_size] = [false; genome_size],
+  second: [Bool; genome_size] = [false; genome_size],
+}
+
+// The pieces of the founder's own chromosomes that anybody still has.
+fn surviving_pieces(people: [Person], founder: Founder) -> Lights {
+  var lights = Lights {}
+  for someone in people {
+    for at in 0..genome_size {
+      for piece in [someone.genome.first[at], someone.genome.second[at]] {
+        if piece.founder != founder { continue }
+        match piece.side {
+          :first => lights.first[at] = true
+          :second => lights.second[at] = true
+        }
+      }
+    }
+  }
+
+  lights
+}
+
+// The pieces of one person's chromosomes that came from the founder.
+fn inherited_pieces(someone: Person, founder: Founder) -> Lights {
+  Lights {
+    first: arrays.map(someone.genome.first, piece => piece.founder == founder),
+    second: arrays.map(someone.genome.second, piece => piece.founder == founder),
+  }
+}
+
+fn Lights.count(self) -> Int {
+  @first.count(is_lit => is_lit) + @second.count(is_lit => is_lit)
+}
+
+pub fn draw(edit frame: Frame, world: World, founder: Founder) {
+  tally = world.lines[founder].tally
+  draw_bar(edit frame, 0, "Descendants", :descendant, tally.descendants)
+  draw_bar(edit frame, 1, "Carry genes", :carrier, tally.carriers)
+
+  people = world.living.people
+  draw_chromosomes(edit frame, 2, "Genes left", surviving_pieces(people, founder))
+  richest =
+    people.map(someone => inherited_pieces(someone, founder)).max_by(lights => lights.count())
+  draw_chromosomes(edit frame, 3, "Top carrier", richest else panic("somebody is always alive"))
+
+  adults = world.number * population
+  frame.put(1, 4, "» Have sailed", ink(palette.sky))
+  frame.put(value_column, 4, share(world.travelers, adults), ink(palette.gray))
+}
+
+fn share(travelers: Int, adults: Int) -> Text {
+  if travelers == 0 { return "nobody yet" }
+  percent = (100.0 * F64(travelers) / F64(adults)).to_fixed(1)
+  "{travelers.with_commas()} of {adults.with_commas()} people so far ({percent}%)"
+}
+
+// The bar is empty only for nobody, and full only for everybody.
+fn filled_cells(count: Size) -> Int {
+  require count <= population
+  claim 0 <= result <= bar_width
+  claim (result == 0) == (count == 0) and (result == bar_width) == (count == population)
+
+  if count == 0 { 0 } else { max(count * bar_width / population, 1) }
+}
+
+fn draw_bar(edit frame: Frame, row: Int, title: Str, kin: Kinship, count: Size) {
+  filled = filled_cells(count)
+  frame.put(1, row, "{kin.mark} {title}", ink(kin.color))
+  frame.put(value_column, row, "■".repeat(filled), ink(kin.color))
+  frame.append("·".repeat(bar_width - filled), ink(palette.gray))
+  frame.append("{count} of {population}".pad_start(13), ink(kin.color))
+}
+
+table pair_mark(is_first_lit: Bool, is_second_lit: Bool) -> Str {
+  true  | true  => "█"
+  true  | false => "▀"
+  false | true  => "▄"
+  false | false => " "
+}
+
+// Draws each pair of chromosomes in one row, with one of the pair above the other.
+fn draw_chromosomes(edit frame: Frame, row: Int, title: Str, lights: Lights) {
+  frame.put(3, row, title, ink(palette.gray))
+  for gaps, chromosome in chromosomes {
+    for at in chromosome.start..chromosome.end {
+      mark = pair_mark(lights.first[at], lights.second[at])
+      frame.put(value_column + at + gaps, row, mark, ink(palette.pink, palette.slate))
+    }
+  }
+}
