@@ -27,8 +27,13 @@ pub spec fn is_true_fate(fate: Fate, founder: Founder, people: [Person]) -> Bool
     and (fate == :ended) == (every someone in people { not someone.ancestors[founder] })
 }
 
+// An exhibit runs all day, so older tallies are forgotten.
+pub const max_history = 101
+
 pub type Line {
   pub readonly tally: Tally = Tally { descendants: 1, carriers: 1 },
+  // The tallies of the latest generations, up to and including the living one.
+  pub readonly history: List<Tally> = [],
   pub readonly fate: Fate = :undecided,
   // The generation in which the line met its fate.
   pub readonly since: Size = 0,
@@ -45,6 +50,9 @@ pub fn Line.record(edit self, founder: Founder, people: [Person], number: Size) 
   claim @since == if @fate == old @fate { old @since } else { number }
 
   @tally = Tally.of(founder, people)
+  @history.push(@tally)
+  if @history.size > max_history { _ = @history.remove(0) }
+
   fate: Fate = if @tally.descendants == people.size {
     :universal
   } else if @tally.descendants == 0 {

@@ -3,10 +3,12 @@ import extra/tui { Color, Style }
 
 pub const night: Color = :numbered(233)
 pub const slate: Color = :numbered(236)
+pub const stone: Color = :numbered(239)
 pub const gray: Color = :numbered(246)
 pub const white: Color = :numbered(255)
 pub const gold: Color = :numbered(220)
 pub const pink: Color = :numbered(205)
+pub const rose: Color = :numbered(218)
 pub const red: Color = :numbered(203)
 pub const maroon: Color = :numbered(52)
 pub const sky: Color = :numbered(117)

@@ -1,6 +1,6 @@
 // The chosen founder's numbers, and what's left of their chromosomes.
 import arrays
-import extra/tui { Frame }
+import extra/tui { Frame, Style }
 import ./genome { Founder, chromosomes, genome_size }
 import ./islands { population }
 import ./palette { Kinship, ink }
@@ -8,9 +8,9 @@ import ./person { Person }
 import ./world { World }
 
 pub const rows = 5
-pub const columns = 54
+pub const columns = 53
 
-const value_column = 15
+const value_column = 14
 const bar_width = 24
 
 // Which pieces of a pair of chromosome sets to light up.
@@ -50,19 +50,22 @@ fn Lights.count(self) -> Int {
 }
 
 pub fn draw(edit frame: Frame, world: World, founder: Founder) {
+  step = frame.rows / rows
   tally = world.lines[founder].tally
   draw_bar(edit frame, 0, "Descendants", :descendant, tally.descendants)
-  draw_bar(edit frame, 1, "Carry genes", :carrier, tally.carriers)
+  draw_bar(edit frame, step, "Carry genes", :carrier, tally.carriers)
 
   people = world.living.people
-  draw_chromosomes(edit frame, 2, "Genes left", surviving_pieces(people, founder))
-  richest =
-    people.map(someone => inherited_pieces(someone, founder)).max_by(lights => lights.count())
-  draw_chromosomes(edit frame, 3, "Top carrier", richest else panic("somebody is always alive"))
+  left = surviving_pieces(people, founder)
+  draw_chromosomes(edit frame, 2 * step, "Genes left", left, ink(palette.pink, palette.slate))
+
+  shares = people.map(someone => inherited_pieces(someone, founder))
+  most = shares.max_by(lights => lights.count()) else panic("somebody is always alive")
+  draw_chromosomes(edit frame, 3 * step, "Top carrier", most, ink(palette.rose, palette.stone))
 
   adults = world.number * population
-  frame.put(1, 4, "» Have sailed", ink(palette.sky))
-  frame.put(value_column, 4, share(world.travelers, adults), ink(palette.gray))
+  frame.put(0, 4 * step, "» Have sailed", ink(palette.sky))
+  frame.put(value_column, 4 * step, share(world.travelers, adults), ink(palette.gray))
 }
 
 fn share(travelers: Int, adults: Int) -> Text {
@@ -82,7 +85,7 @@ fn filled_cells(count: Size) -> Int {
 
 fn draw_bar(edit frame: Frame, row: Int, title: Str, kin: Kinship, count: Size) {
   filled = filled_cells(count)
-  frame.put(1, row, "{kin.mark} {title}", ink(kin.color))
+  frame.put(0, row, "{kin.mark} {title}", ink(kin.color))
   frame.put(value_column, row, "■".repeat(filled), ink(kin.color))
   frame.append("·".repeat(bar_width - filled), ink(palette.gray))
   frame.append("{count} of {population}".pad_start(13), ink(kin.color))
@@ -96,12 +99,12 @@ table pair_mark(is_first_lit: Bool, is_second_lit: Bool) -> Str {
 }
 
 // Draws each pair of chromosomes in one row, with one of the pair above the other.
-fn draw_chromosomes(edit frame: Frame, row: Int, title: Str, lights: Lights) {
-  frame.put(3, row, title, ink(palette.gray))
+fn draw_chromosomes(edit frame: Frame, row: Int, title: Str, lights: Lights, style: Style) {
+  frame.put(2, row, title, ink(palette.gray))
   for gaps, chromosome in chromosomes {
     for at in chromosome.start..chromosome.end {
       mark = pair_mark(lights.first[at], lights.second[at])
-      frame.put(value_column + at + gaps, row, mark, ink(palette.pink, palette.slate))
+      frame.put(value_column + at + gaps, row, mark, style)
     }
   }
 }

@@ -47,7 +47,7 @@ pub fn draw(edit frame: Frame, exhibit: App) {
     frame.put(0, row, " ".repeat(frame.columns), ink(palette.gray, palette.slate))
   }
 
-  step = max(frame.columns / 80, 1)
+  step = max(frame.columns / 65, 1)
   for founder in 0..population {
     from_middle = (founder % island_size - island_size / 2).floor_div(rows)
     column = sea_map.middle_column(island_of(founder), frame.columns) + from_middle * step

@@ -2,6 +2,7 @@
 import extra/term_ui as ui
 import extra/tui { Run }
 import ./app { App }
+import ./chart
 import ./islands
 import ./news
 import ./palette { bold, ink }
@@ -11,6 +12,10 @@ import ./sea_map
 
 const min_columns = 80
 const min_rows = 24
+
+// With this many rows, the panel is double-spaced and the chart is twice as tall.
+const roomy_rows = 38
+
 const years_per_generation = 25
 
 // This runs again after every key or timer, so change the state only inside a handler.
@@ -22,7 +27,7 @@ pub fn show(edit exhibit: App) {
     if columns < min_columns or rows < min_rows {
       ui.text("Please make the window at least {min_columns} by {min_rows}, or press q to quit.")
     } else {
-      ui.column(height: :fill, style: ink(palette.white), () => screen(exhibit))
+      ui.column(height: :fill, style: ink(palette.white), () => screen(exhibit, rows))
     }
   })
 }
@@ -47,16 +52,14 @@ fn is_letter_pressed(letter: Char) -> Bool {
   ui.is_pressed(:char(letter)) or ui.is_pressed(:char(letter.upper_ascii()))
 }
 
-fn screen(exhibit: App) {
+fn screen(exhibit: App, rows: Size) {
   title(exhibit)
   ui.canvas((edit frame) => sea_map.draw(edit frame, exhibit))
   ui.canvas(height: :fixed(1), (edit frame) => sea_map.draw_labels(edit frame, exhibit.world.seas))
   ui.canvas(height: :fixed(roll.rows + 1), (edit frame) => roll.draw(edit frame, exhibit))
   banner(news.banner(exhibit.world, exhibit.chosen))
-  ui.canvas(
-    height: :fixed(panel.rows),
-    (edit frame) => panel.draw(edit frame, exhibit.world, exhibit.chosen),
-  )
+  ui.label("")
+  details(exhibit, panel.rows * if rows >= roomy_rows { 2 } else { 1 })
   ui.label(news.bulletin(exhibit.world), style: ink(palette.sky), align: :center)
   key_line(exhibit)
 }
@@ -68,6 +71,17 @@ fn title(exhibit: App) {
     ui.spacer()
     ui.label("Generation {number}", style: bold(palette.white))
     ui.label(" · year {(number * years_per_generation).with_commas()}", style: ink(palette.gray))
+  })
+}
+
+fn details(exhibit: App, height: Size) {
+  history = exhibit.world.lines[exhibit.chosen].history
+  ui.row(height: :fixed(height), padding: (1, 0), () => {
+    ui.canvas(
+      width: :fixed(panel.columns),
+      (edit frame) => panel.draw(edit frame, exhibit.world, exhibit.chosen),
+    )
+    ui.canvas((edit frame) => chart.draw(edit frame, history, exhibit.world.number))
   })
 }
 

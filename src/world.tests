@@ -66,3 +66,12 @@ test "a universal ancestor comes within 30 generations, and many are ghosts by 6
   expect 80 <= world.lines.count(found => found.fate == :universal) <= 112
   expect 15 <= world.lines.count(found => found.is_ghost()) <= 60
 }
+
+test "a line remembers only its latest tallies" {
+  var world = World.new(1), tallies: List<Tally> = [world.lines[60].tally]
+  for _ in 0..line.max_history + 10 {
+    world.advance()
+    tallies.push(world.lines[60].tally)
+    expect world.lines[60].history == tallies.last_items(line.max_history)
+  }
+}

@@ -1,0 +1,45 @@
+// A chart of a founder's descendants over the generations, with the carriers in front of them.
+import extra/tui { Frame, Style }
+import ./islands { population }
+import ./line { Tally }
+import ./palette { ink }
+
+// The chart starts with room for this many generations, and squeezes in more as they come.
+const first_span = 30
+
+const eighths: [Str; 9] = [" ", "▁", "▂", "▃", "▄", "▅", "▆", "▇", "█"]
+
+// `history` ends with generation `number`. The last row of the frame is the axis.
+pub fn draw(edit frame: Frame, history: [Tally], number: Size) {
+  rows = frame.rows - 1
+  span = max(history.size - 1, first_span)
+  for column in 0..frame.columns {
+    at = column * span / max(frame.columns - 1, 1)
+    tally = if at < history.size { history[at] } else { Tally { descendants: 0, carriers: 0 } }
+    for row in 0..rows {
+      below = 8 * (rows - 1 - row)
+      (mark, style) =
+        cell(height(tally.descendants, rows) - below, height(tally.carriers, rows) - below)
+      frame.put(column, row, mark, style)
+    }
+  }
+
+  first = number + 1 - history.size
+  last = "{first + span}"
+  frame.put(0, rows, "generation {first}", ink(palette.gray))
+  frame.put(frame.columns - last.size, rows, last, ink(palette.gray))
+}
+
+// In eighths of a row. It rounds up, so that one person can be seen.
+fn height(count: Size, rows: Int) -> Int { (8 * rows * count).ceil_div(population) }
+
+// Takes how far each color rises above the cell's floor. A cell can show only two colors, so if
+// both end inside it, it shows the one that has more of it.
+fn cell(gold: Int, pink: Int) -> (Str, Style) {
+  if gold >= 8 and pink > 0 {
+    return (eighths[min(pink, 8)], ink(palette.pink, palette.gold))
+  }
+
+  color = if 2 * pink >= gold { palette.pink } else { palette.gold }
+  (eighths[gold.clamp(0, 8)], ink(color, palette.slate))
+}
