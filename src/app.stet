@@ -7,6 +7,15 @@ import ./world { World }
 pub const tick = 100ms
 pub const ticks_per_generation = 25
 
+// With no key pressed for this long, the exhibit plays by itself.
+const unattended_after = 30s
+
+// With no key pressed for this long, it clears up after the last visitor and starts over.
+const start_over_after = 3m
+
+// When it plays by itself, the end of a line stays on the screen for this many generations.
+const generations_of_mourning = 3
+
 pub type App {
   pub readonly world: World,
   pub chosen: Founder,
@@ -14,6 +23,8 @@ pub type App {
   pub readonly is_running: Bool = false,
   // How many ticks the living generation has had.
   pub readonly age: Size = 0,
+  // The time since the last key, or since this world began.
+  idle: Duration = 0s,
   rng: Rng,
 }
 
@@ -28,10 +39,29 @@ pub fn App.toggle_running(edit self) { @is_running = not @is_running }
 
 pub fn App.toggle_crossing(edit self, crossing: Crossing) { @world.toggle(crossing) }
 
+pub fn App.on_any_key(edit self) { @idle = 0s }
+
 pub fn App.on_tick(edit self) {
+  @idle += tick
+  if @idle >= start_over_after { return @start_over() }
+  if @idle >= unattended_after { @play_unattended() }
   if not @is_running { return }
   @age += 1
   if @age == ticks_per_generation { @next_generation() }
+}
+
+// Starts a world that's waiting to begin, and moves on from a founder whose line has ended.
+fn App.play_unattended(edit self) {
+  if @world.number == 0 and @age == 0 { @is_running = true }
+
+  family = @world.lines[@chosen]
+  if @is_running
+      and family.fate == :ended
+      and @world.number - family.since >= generations_of_mourning {
+    founders = List.filled_by(population, founder => founder)
+    ancestors = founders.filter(founder => @world.lines[founder].fate != :ended)
+    @chosen = @rng.choice(ancestors) else panic("the living descend from somebody")
+  }
 }
 
 pub fn App.next_generation(edit self) {

@@ -33,6 +33,11 @@ pub fn show(edit exhibit: App) {
 }
 
 fn handle_keys(edit exhibit: App) {
+  ui.intercept_keys(_ => {
+    exhibit.on_any_key()
+    false
+  })
+
   if ui.is_pressed(:left) { exhibit.chosen = roll.neighbor(exhibit.chosen, :left) }
   if ui.is_pressed(:right) { exhibit.chosen = roll.neighbor(exhibit.chosen, :right) }
   if ui.is_pressed(:up) { exhibit.chosen = roll.neighbor(exhibit.chosen, :up) }

@@ -107,6 +107,16 @@ test "r starts a different world, which waits" {
   expect visit.exhibit.world.living.parents != parents
 }
 
+test "any key, even one that does nothing, shows that a visitor is there" {
+  var visit = Visit.new()
+  visit.wait(20s)
+  visit.press("x")
+  visit.wait(20s)
+  expect not visit.exhibit.is_running
+  visit.wait(10s)
+  expect visit.exhibit.is_running
+}
+
 test "a window that's too small says what it needs" {
   var visit = Visit.new(each((79, 24), (80, 23)))
   expect visit.text().contains("at least 80 by 24")

@@ -1,0 +1,39 @@
+fn App.wait(edit self, time: Duration) {
+  for _ in 0..time.ms() / tick.ms() { @on_tick() }
+}
+
+test "left alone, it begins after 30 seconds, and starts over after 3 minutes" {
+  var exhibit = App.new(1)
+  exhibit.toggle_crossing(2)
+  exhibit.wait(29s)
+  expect not exhibit.is_running
+  exhibit.wait(150s)
+  expect exhibit.world.number == 59
+  exhibit.wait(1s)
+  expect exhibit.world.number == 0 and exhibit.world.seas == islands.all_open
+  exhibit.wait(35s)
+  expect exhibit.world.number == 2
+}
+
+test "a pause lasts until the exhibit starts over" {
+  var exhibit = App.new(1)
+  exhibit.toggle_running()
+  exhibit.wait(each(1s, 10s))
+  exhibit.toggle_running()
+  exhibit.on_any_key()
+  (number, age) = (exhibit.world.number, exhibit.age)
+  exhibit.wait(179s)
+  expect exhibit.world.number == number and exhibit.age == age
+}
+
+test "it leaves an ended line only once the visitor has gone" {
+  var exhibit = App.new(1)
+  exhibit.next_generation()
+  childless = exhibit.world.lines.find_where(family => family.fate == :ended) else panic("none")
+  exhibit.chosen = childless
+  exhibit.toggle_running()
+  exhibit.wait(29s)
+  expect exhibit.chosen == childless
+  exhibit.wait(1s)
+  expect exhibit.world.lines[exhibit.chosen].fate != :ended
+}
