@@ -21,6 +21,8 @@ pub type App {
   pub chosen: Founder,
   // A new world waits, so that a visitor can choose a founder before anything happens.
   pub readonly is_running: Bool = false,
+  // Time stands still while the page that explains the exhibit is open.
+  pub is_explaining: Bool = false,
   // How many ticks the living generation has had.
   pub readonly age: Size = 0,
   // The time since the last key, or since this world began.
@@ -44,6 +46,7 @@ pub fn App.on_any_key(edit self) { @idle = 0s }
 pub fn App.on_tick(edit self) {
   @idle += tick
   if @idle >= start_over_after { return @start_over() }
+  if @is_explaining { return }
   if @idle >= unattended_after { @play_unattended() }
   if not @is_running { return }
   @age += 1

@@ -1,6 +1,7 @@
 // What the screen shows, and what each key does.
 import extra/term_ui as ui
 import extra/tui { Run }
+import ./about
 import ./app { App }
 import ./chart
 import ./islands
@@ -28,14 +29,18 @@ pub fn show(edit exhibit: App) {
       ui.text("Please make the window at least {min_columns} by {min_rows}, or press q to quit.")
     } else {
       ui.column(height: :fill, style: ink(palette.white), () => screen(exhibit, rows))
+      if exhibit.is_explaining { about.show() }
     }
   })
 }
 
 fn handle_keys(edit exhibit: App) {
-  ui.intercept_keys(_ => {
+  ui.intercept_keys(event => {
     exhibit.on_any_key()
-    false
+    was_explaining = replace(edit exhibit.is_explaining, false)
+
+    // The key that closes the page does nothing else, but Ctrl-C and the like still work.
+    was_explaining and event is :key(_, :plain)
   })
 
   if ui.is_pressed(:left) { exhibit.chosen = roll.neighbor(exhibit.chosen, :left) }
@@ -49,6 +54,7 @@ fn handle_keys(edit exhibit: App) {
   if ui.is_pressed(:char(' ')) or ui.is_pressed(:enter) { exhibit.toggle_running() }
   if is_letter_pressed('n') { exhibit.next_generation() }
   if is_letter_pressed('r') { exhibit.start_over() }
+  if ui.is_pressed(:char('?')) or is_letter_pressed('h') { exhibit.is_explaining = true }
   if is_letter_pressed('q') { ui.quit() }
 }
 
@@ -110,6 +116,7 @@ fn key_line(exhibit: App) {
     ("Space", if exhibit.is_running { "pause" } else { "play " }),
     ("n", "next"),
     ("r", "restart"),
+    ("?", "about"),
     ("q", "quit"),
   ]
 

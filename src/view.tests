@@ -117,6 +117,35 @@ test "any key, even one that does nothing, shows that a visitor is there" {
   expect visit.exhibit.is_running
 }
 
+test "? explains the exhibit while time stands still, and the next key only closes it" {
+  var visit = Visit.new()
+  visit.press(" ?")
+  visit.wait(3s)
+  expect visit.text().contains("What am I looking at?") and visit.text().contains("Press any key")
+  visit.press(each("n", "q", " ", "?", left))
+  expect not visit.text().contains("What am I looking at?") and not visit.session.has_quit()
+  expect visit.exhibit.world.number == 0 and visit.exhibit.is_running
+}
+
+// The keys are drawn from those that the screen listens for, with some time after each.
+test "whatever is pressed, the banner agrees with the map" (choices: [u8; 24]) {
+  var visit = Visit.new()
+  visit.press("n".repeat(12))
+  for choice in choices {
+    events = visit.session.active_events()
+    visit.session.send_event(events[choice % events.size])
+    visit.wait(200ms)
+    text = visit.text()
+    if visit.exhibit.is_explaining { continue }
+
+    // The panel has one ● and one ◆ of its own.
+    descendants = text.count("●") + text.count("◆") - 2
+    expect text.contains("is everybody's ancestor") == (descendants == islands.population)
+    expect text.contains("has ended") == (descendants == 0)
+    expect not text.contains("…")
+  }
+}
+
 test "a window that's too small says what it needs" {
   var visit = Visit.new(each((79, 24), (80, 23)))
   expect visit.text().contains("at least 80 by 24")
