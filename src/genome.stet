@@ -68,5 +68,9 @@ pub fn Genome.shuffled(self, edit rng: Rng) -> Strand {
 }
 
 pub fn Genome.has_piece_of(self, founder: Founder) -> Bool {
+  claim result == any at in 0..genome_size {
+    @first[at].founder == founder or @second[at].founder == founder
+  }
+
   @first.any(piece => piece.founder == founder) or @second.any(piece => piece.founder == founder)
 }

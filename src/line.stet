@@ -5,9 +5,13 @@ import ./person { Person }
 // How many living people descend from a founder, and how many of those carry any of their genes.
 pub data Tally { descendants: Size, carriers: Size }
 
+pub spec fn is_true_tally(tally: Tally, founder: Founder, people: [Person]) -> Bool {
+  tally.descendants == people.count(someone => someone.ancestors[founder])
+    and tally.carriers == people.count(someone => someone.genome.has_piece_of(founder))
+}
+
 pub fn Tally.of(founder: Founder, people: [Person]) -> Tally {
-  claim result.descendants == people.count(someone => someone.ancestors[founder])
-  claim result.carriers == people.count(someone => someone.genome.has_piece_of(founder))
+  claim is_true_tally(result, founder, people)
   claim result.carriers <= result.descendants
 
   var descendants: Size = 0, carriers: Size = 0
@@ -47,6 +51,7 @@ pub fn Line.new() -> Line { Line {} }
 pub fn Line.record(edit self, founder: Founder, people: [Person], number: Size) {
   require people.size > 0
   claim is_true_fate(@fate, founder, people)
+  claim is_true_tally(@tally, founder, people)
   claim @since == if @fate == old @fate { old @since } else { number }
 
   @tally = Tally.of(founder, people)

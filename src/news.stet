@@ -11,6 +11,9 @@ pub fn announcement(world: World, founder: Founder) -> Announcement {
   spec people = world.living.people
   claim (result is :universal | :ghost) == (every someone in people { someone.ancestors[founder] })
   claim (result == :ended) == (every someone in people { not someone.ancestors[founder] })
+  claim (result == :ghost) == (every someone in people {
+    someone.ancestors[founder] and not someone.genome.has_piece_of(founder)
+  })
 
   family = world.lines[founder]
   match family.fate {
@@ -27,7 +30,7 @@ pub fn banner(world: World, founder: Founder) -> Banner {
   kind = announcement(world, founder)
   name = names.founder_in_full(founder)
   family = world.lines[founder]
-  since = "Since generation {family.since}"
+  reached = "Reached everyone in generation {family.since}."
   (headline, detail): (Text, Text) = match kind {
     :just_founded => (
       "Will {name} become everybody's ancestor?",
@@ -36,16 +39,19 @@ pub fn banner(world: World, founder: Founder) -> Banner {
     :spreading => ("Following {name}", progress(world, founder))
     :ended => (
       "The line of {name} has ended",
-      "{since}, nobody alive descends from them. Choose another founder.",
+      "Since generation {family.since}, nobody alive descends from them. Choose another founder.",
     )
     :universal => (
       "{name} is everybody's ancestor!",
-      "{since}, everyone descends from them. Their genes live on in {family.tally.carriers}.",
+      "{reached} Their genes live on in {family.tally.carriers.with_noun("person", "people")}.",
     )
-    :ghost => (
-      "{name} is everybody's ancestor, yet nobody carries their genes!",
-      "{since}, everyone descends from them. Every piece was shuffled away.",
-    )
+    :ghost => {
+      lost_in = family.genes_lost_in else panic("the loss is dated when the last carrier goes")
+      (
+        "{name} is everybody's ancestor, yet nobody carries their genes!",
+        "{reached} The last piece was lost in generation {lost_in}.",
+      )
+    }
   }
 
   Banner { kind, headline, detail }

@@ -29,6 +29,16 @@ test "the words of every banner are true of the people alive, and fit the screen
   expect kinds.size == Announcement.all.size
 }
 
+test "a ghost's banner dates both its spread and the loss of its genes" {
+  world = after(60)
+  founder = world.lines.find_where(family => family.is_ghost()) else panic("there's no ghost")
+  history = world.lines[founder].history
+  reached = history.find_where(tally => tally.descendants == population) else panic("never")
+  lost = history.find_where(tally => tally.carriers == 0) else panic("never")
+  expect banner(world, founder).detail
+    == "Reached everyone in generation {reached}. The last piece was lost in generation {lost}."
+}
+
 test "the bulletin tells of a line in the generation that it ends or reaches everyone" {
   var world = World.new(u64(each(1..4)))
   for _ in 0..45 {

@@ -2,7 +2,7 @@
 import random { Rng }
 import ./generation { Generation, follows }
 import ./islands { Crossing, Seas, population }
-import ./line { Line, is_true_fate }
+import ./line { Line, is_true_fate, is_true_tally }
 
 pub type World {
   // The founders are generation 0.
@@ -19,6 +19,10 @@ pub type World {
   // A line is universal just when everyone alive descends from it, and ended just when nobody does.
   claim every founder in 0..population {
     is_true_fate(@lines[founder].fate, founder, @living.people)
+  }
+  // The counts that are kept for each line are never stale.
+  claim every founder in 0..population {
+    is_true_tally(@lines[founder].tally, founder, @living.people)
   }
 
 pub fn World.new(seed: u64) -> World {
