@@ -37,3 +37,13 @@ test "it leaves an ended line only once the visitor has gone" {
   exhibit.wait(1s)
   expect exhibit.world.lines[exhibit.chosen].fate != :ended
 }
+
+test "a seed gives the same history each time" (seed: u64) {
+  var one = App.new(seed), other = App.new(seed)
+  for _ in 0..3 {
+    one.next_generation()
+    other.next_generation()
+  }
+
+  expect one.chosen == other.chosen and one.world.living.parents == other.world.living.parents
+}

@@ -1,6 +1,4 @@
 // Types into the built program, PROGRAM, on a terminal of its own, and checks what it draws.
-//
-// Keep this to starting, a key or two and quitting. Test whole screens with a ui.Session.
 import exec
 import net
 import settings
@@ -31,6 +29,18 @@ fn main() {
   wait_for(terminal, edit screen, "Generation 0")
   terminal.add(" ".bytes)
   wait_for(terminal, edit screen, "Generation 1")
+
+  // Close a sea, start over, and step through two hours' worth of generations.
+  terminal.add("2".bytes)
+  wait_for(terminal, edit screen, "2 closed")
+  terminal.add("r".bytes)
+  wait_for(terminal, edit screen, "Generation 0")
+  for hundreds in 1..=30 {
+    terminal.add("n".repeat(100).bytes)
+    wait_for(terminal, edit screen, "Generation {hundreds * 100} ")
+  }
+
+  wait_for(terminal, edit screen, "Everyone now has the very same ancestors")
   terminal.add("q".bytes)
 
   // Read to the end, since it can't end while the terminal's buffer is full.
