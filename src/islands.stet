@@ -23,7 +23,11 @@ pub const all_open: Seas = [true; crossing_count]
 // How often, in generations, somebody wants to sail from an island to a given neighbor.
 const generations_per_voyage = 2
 
-pub fn island_of(place: Place) -> Island { place / island_size }
+pub fn island_of(place: Place) -> Island {
+  claim result * island_size <= place < (result + 1) * island_size
+
+  place / island_size
+}
 
 // A person's wish to move to the next island, which they get if the crossing is open.
 pub data Voyage { traveler: Place, to: Island } where (to - island_of(traveler)).abs() == 1

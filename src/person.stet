@@ -41,6 +41,7 @@ pub fn Person.child_of(one: Person, other: Person, edit rng: Rng) -> Person {
 pub fn Person.descends_from(self, founder: Founder) -> Bool { @ancestors[founder] }
 
 pub fn Person.carries(self, founder: Founder) -> Bool {
+  claim result == @genome.has_piece_of(founder)
   claim if result { @ancestors[founder] }
 
   @genome.has_piece_of(founder)
