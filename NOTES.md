@@ -12,3 +12,18 @@
 5. Neither announcement is missed or late.
 6. Nobody crosses a sea that's closed.
 7. A person's ancestors are exactly those of their two parents.
+
+## Other rules that a visitor would notice
+- Generations don't overlap, and each has 24 people on each island. One counts as 25 years.
+- People have no sexes. Any two on an island may pair off, even close relatives, and an odd one out
+  stays single. Each child is born to a random couple on its island, so some couples have none.
+- A founder counts as their own descendant and carrier.
+- Everyone has two pairs of chromosomes, of 21 and 15 pieces, and there are no mutations. Half of
+  the chromosomes that are passed on have one crossover.
+- In each generation, there's an even chance that one person sails each way over each open crossing.
+  They move for good, before they pair off.
+- What counts is whether a crossing is open as the generation ends. Closing it turns its boats back.
+- The founders have the same names in every history, and a new history chooses one at random.
+- The chart shows the last 100 generations at most.
+- Time stands still while the explanation is open, and the key that closes it does nothing else.
+- In a window that's too small, a message replaces the display, and time goes on.
