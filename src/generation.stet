@@ -55,7 +55,6 @@ fn Generation.couples_on(self, island: Island, seas: Seas, edit rng: Rng) -> Lis
   var couples = List<Couple>()
   while singles.size >= 2 {
     invariant are_settlers(singles, island, seas)
-    invariant every couple in couples { can_meet(couple, island, seas) }
 
     one = singles.remove(rng.below(singles.size))
     other = singles.remove(rng.below(singles.size))

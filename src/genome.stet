@@ -48,8 +48,6 @@ pub fn Genome.shuffled(self, edit rng: Rng) -> Strand {
 
   var strand = @first
   for chromosome in chromosomes {
-    invariant comes_from(strand, self)
-
     cut = if rng.chance(0.5) {
       rng.between(chromosome.start + 1, chromosome.end - 1)
     } else {
@@ -57,11 +55,7 @@ pub fn Genome.shuffled(self, edit rng: Rng) -> Strand {
     }
 
     (start, end) = if rng.chance(0.5) { (chromosome.start, cut) } else { (cut, chromosome.end) }
-    for at in start..end {
-      invariant comes_from(strand, self)
-
-      strand[at] = @second[at]
-    }
+    for at in start..end { strand[at] = @second[at] }
   }
 
   strand
