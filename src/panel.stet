@@ -1,5 +1,4 @@
 // The chosen founder's numbers, and what's left of their chromosomes.
-import arrays
 import extra/tui { Frame, Style }
 import ./genome { Founder, chromosomes, genome_size }
 import ./islands { population }
@@ -39,10 +38,13 @@ fn surviving_pieces(people: [Person], founder: Founder) -> Lights {
 
 // The pieces of one person's chromosomes that came from the founder.
 fn inherited_pieces(someone: Person, founder: Founder) -> Lights {
-  Lights {
-    first: arrays.map(someone.genome.first, piece => piece.founder == founder),
-    second: arrays.map(someone.genome.second, piece => piece.founder == founder),
+  var lights = Lights {}
+  for at in 0..genome_size {
+    lights.first[at] = someone.genome.first[at].founder == founder
+    lights.second[at] = someone.genome.second[at].founder == founder
   }
+
+  lights
 }
 
 fn Lights.count(self) -> Int {
