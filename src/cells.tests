@@ -1,0 +1,42 @@
+// Reads a frame back a cell at a time, so that tests can see where things are, and in what colors.
+import extra/tui { Frame, Style }
+
+pub data Cell { mark: Char = ' ', style: Style = Style {} }
+
+pub type Cells { rows: List<List<Cell>> }
+
+// Every character that the exhibit draws is one cell wide.
+pub fn Cells.of(frame: Frame) -> Cells {
+  var rows = List<List<Cell>>()
+  for runs in frame.runs() {
+    var row = List<Cell>()
+    for run in runs {
+      for mark in run.text.chars { row.push(Cell { mark, style: run.style }) }
+    }
+
+    row.grow_to(frame.columns, Cell {})
+    rows.push(row)
+  }
+
+  Cells { rows }
+}
+
+pub fn Cells.at(self, column: Int, row: Int) -> Cell { @rows[row][column] }
+
+pub data Found { column: Int, row: Int, mark: Char, style: Style }
+
+// The cells that have one of these marks, from west to east, and within a column from the top.
+pub fn Cells.with_marks(self, marks: Str) -> List<Found> {
+  wanted = marks.char_list()
+  var found = List<Found>()
+  for row, cells in @rows {
+    for column, cell in cells {
+      if wanted.has(cell.mark) {
+        found.push(Found { column, row, mark: cell.mark, style: cell.style })
+      }
+    }
+  }
+
+  found.sort_by_int(one => one.column)
+  found
+}
