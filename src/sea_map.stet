@@ -3,7 +3,8 @@ import extra/tui { Color, Frame }
 import ./app { App }
 import ./genome { Founder }
 import ./islands {
-  Crossing, Island, Place, Voyage, crossing_count, island_count, island_of, island_size,
+  Crossing, Island, Place, Voyage, crossing_count, is_reachable, island_count, island_of,
+  island_size,
 }
 import ./names
 import ./palette { Kinship, bold, ink }
@@ -12,11 +13,13 @@ import ./person { Person }
 const people_in_row = [3, 4, 5, 5, 4, 3]
 const rows_of_people = people_in_row.size
 
+type HalfSteps = Int where -4 <= it <= 4
+
 // Where the places are on an island, from west to east: half steps from its middle, and a row.
 const spots = spots_in_rows().sorted()
 
-fn spots_in_rows() -> List<(Int, Int)> {
-  var found = List<(Int, Int)>()
+fn spots_in_rows() -> List<(HalfSteps, Int)> {
+  var found = List<(HalfSteps, Int)>()
   for row, count in people_in_row {
     for nth in 0..count { found.push((2 * nth - (count - 1), row)) }
   }
@@ -37,7 +40,8 @@ fn strait_column(crossing: Crossing, columns: Int) -> Int {
 const sailing_age = 5
 
 // The size of the map, and the columns and rows from one person to the next.
-data Layout { columns: Int, rows: Int, step_x: Int, step_y: Int }
+type Layout { columns: Int, rows: Int, step_x: Int, step_y: Int }
+  claim @step_x == max(@columns / 40, 2)
 
 fn Layout.of(frame: Frame) -> Layout {
   step_x = max(frame.columns / 40, 2)
@@ -95,6 +99,36 @@ pub fn kinship(someone: Person, founder: Founder) -> Kinship {
   if someone.descends_from(founder) { :descendant } else { :unrelated }
 }
 
+// How one person is shown: standing in a cell, or in a boat that starts at it.
+data Figure { cell: (Int, Int), kin: Kinship, voyage: Voyage? }
+
+// Whether a column is between an island's two straits, where a closed sea's barrier is drawn.
+spec fn is_on_island(column: Int, island: Int, columns: Int) -> Bool {
+  island * columns / island_count < column < (island + 1) * columns / island_count
+}
+
+fn Layout.figure(self, exhibit: App, place: Place) -> Figure {
+  spec someone = exhibit.world.living.people[place]
+  claim (result.kin == :carrier) == someone.genome.has_piece_of(exhibit.chosen)
+  claim (result.kin != :unrelated) == someone.ancestors[exhibit.chosen]
+
+  // People stand on the island where they were born. A narrower map is never shown.
+  claim if result.voyage is none and @columns >= 80 {
+    is_on_island(result.cell.0, island_of(place), @columns)
+  }
+
+  // Nobody is put in another's boat, or on a closed sea.
+  claim if result.voyage is some(voyage) {
+    exhibit.world.living.voyages.has(voyage)
+      and voyage.traveler == place
+      and is_reachable(island_of(place), voyage.to, exhibit.world.seas)
+  }
+
+  voyage = voyage_under_way(exhibit, place)
+  cell = if voyage is some(sailing) { @boat_cell(sailing, exhibit.age) } else { @cell_of(place) }
+  Figure { cell, kin: kinship(exhibit.world.living.people[place], exhibit.chosen), voyage }
+}
+
 pub fn draw(edit frame: Frame, exhibit: App) {
   layout = Layout.of(frame)
   draw_terrain(edit frame, layout)
@@ -102,13 +136,12 @@ pub fn draw(edit frame: Frame, exhibit: App) {
     if not exhibit.world.seas[crossing] { draw_barrier(edit frame, layout, crossing) }
   }
 
-  for place, someone in exhibit.world.living.people {
-    kin = kinship(someone, exhibit.chosen)
-    if voyage_under_way(exhibit, place) is some(voyage) {
-      draw_boat(edit frame, layout.boat_cell(voyage, exhibit.age), voyage, kin)
+  for place in 0..islands.population {
+    Figure { cell, kin, voyage } = layout.figure(exhibit, place)
+    if voyage is some(sailing) {
+      draw_boat(edit frame, cell, sailing, kin)
     } else {
-      (column, row) = layout.cell_of(place)
-      frame.put(column, row, kin.mark, ink(kin.color, palette.grass))
+      frame.put(cell.0, cell.1, kin.mark, ink(kin.color, palette.grass))
     }
   }
 }
