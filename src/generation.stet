@@ -94,6 +94,13 @@ pub spec fn follows(young: Generation, elders: Generation, seas: Seas) -> Bool {
 pub fn Generation.next(self, seas: Seas, edit rng: Rng) -> Generation {
   claim follows(result, self, seas)
 
+  // Genes that nobody carries can't come back.
+  claim every founder in 0..population {
+    if (every elder in @people { not elder.genome.has_piece_of(founder) }) {
+      every child in result.people { not child.genome.has_piece_of(founder) }
+    }
+  }
+
   parents = @choose_parents(seas, edit rng)
   var people = List<Person>()
   for couple in parents {

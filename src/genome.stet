@@ -28,6 +28,9 @@ pub type Strand = [Piece; genome_size]
 pub data Genome { first: Strand, second: Strand }
 
 pub fn Genome.of_founder(founder: Founder) -> Genome {
+  claim every piece in result.first { piece.founder == founder and piece.side == :first }
+  claim every piece in result.second { piece.founder == founder and piece.side == :second }
+
   Genome {
     first: [Piece { founder, side: :first }; genome_size],
     second: [Piece { founder, side: :second }; genome_size],

@@ -53,6 +53,12 @@ pub fn Line.record(edit self, founder: Founder, people: [Person], number: Size) 
   claim is_true_fate(@fate, founder, people)
   claim is_true_tally(@tally, founder, people)
   claim @since == if @fate == old @fate { old @since } else { number }
+  claim @genes_lost_in
+    == if @tally.carriers == 0 and (old @genes_lost_in) is none {
+      some(number)
+    } else {
+      old @genes_lost_in
+    }
 
   @tally = Tally.of(founder, people)
   @history.push(@tally)

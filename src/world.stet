@@ -1,7 +1,7 @@
 // The islands as time passes: who's alive, which seas are open, and how each founder's line stands.
 import random { Rng }
 import ./generation { Generation, follows }
-import ./islands { Crossing, Seas, population }
+import ./islands { Crossing, Seas, crossing_count, population }
 import ./line { Line, is_true_fate, is_true_tally }
 
 pub type World {
@@ -24,8 +24,21 @@ pub type World {
   claim every founder in 0..population {
     is_true_tally(@lines[founder].tally, founder, @living.people)
   }
+  // A founder's genes are dated as lost just when nobody carries them, so they never come back.
+  claim every family in @lines {
+    (family.genes_lost_in is none) == (family.tally.carriers > 0)
+  }
 
 pub fn World.new(seed: u64) -> World {
+  claim result.number == 0 and result.travelers == 0
+  claim every is_open in result.seas { is_open }
+  claim every family in result.lines { family.fate == :undecided and family.genes_lost_in is none }
+  claim every place in 0..population {
+    every founder in 0..population {
+      result.living.people[place].ancestors[founder] == (founder == place)
+    }
+  }
+
   var rng = random.new(seed)
   living = Generation.founders(edit rng)
   var lines = List.filled(population, Line.new())
@@ -33,11 +46,16 @@ pub fn World.new(seed: u64) -> World {
   World { number: 0, living, seas: islands.all_open, lines, travelers: 0, rng }
 }
 
-pub fn World.toggle(edit self, crossing: Crossing) { @seas[crossing] = not @seas[crossing] }
+pub fn World.toggle(edit self, crossing: Crossing) {
+  claim every sea in 0..crossing_count { (@seas[sea] != (old @seas)[sea]) == (sea == crossing) }
+  claim identical(self, World { ..old self, seas: @seas })
+
+  @seas[crossing] = not @seas[crossing]
+}
 
 pub fn World.advance(edit self) {
   claim follows(@living, old @living, old @seas)
-  claim @number == old @number + 1
+  claim @number == old @number + 1 and @seas == old @seas
 
   // An announcement is never taken back.
   claim every founder in 0..population {
@@ -47,8 +65,23 @@ pub fn World.advance(edit self) {
     }
   }
 
+  // What happens to a line is dated in the generation that it happens, and keeps that date.
+  claim every founder in 0..population {
+    (before, after) = ((old @lines)[founder], @lines[founder])
+    (if after.fate != before.fate { after.since == @number })
+      and if after.genes_lost_in != before.genes_lost_in {
+        before.genes_lost_in is none and after.genes_lost_in == some(@number)
+      }
+  }
+
   @travelers += @living.voyages.count(voyage => @seas[voyage.crossing()])
   @living = @living.next(@seas, edit @rng)
   @number += 1
+  prove every founder in 0..population {
+    if @lines[founder].tally.carriers == 0 {
+      @living.people.count(someone => someone.genome.has_piece_of(founder)) == 0
+    }
+  }
+
   for founder in 0..population { @lines[founder].record(founder, @living.people, @number) }
 }
