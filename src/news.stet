@@ -1,7 +1,9 @@
 // What the display announces about the chosen founder, and about the others.
 import ./genome { Founder }
-import ./islands { Crossing, Island, crossing_count, island_count, island_size, population }
-import ./line { Fate }
+import ./islands {
+  Crossing, Island, Seas, crossing_count, island_count, island_of, island_size, population,
+}
+import ./line { Fate, is_true_fate }
 import ./names
 import ./world { World }
 
@@ -27,6 +29,8 @@ pub fn announcement(world: World, founder: Founder) -> Announcement {
 pub data Banner { kind: Announcement, headline: Text, detail: Text }
 
 pub fn banner(world: World, founder: Founder) -> Banner {
+  claim result.kind == announcement(world, founder)
+
   kind = announcement(world, founder)
   name = names.founder_in_full(founder)
   family = world.lines[founder]
@@ -58,12 +62,30 @@ pub fn banner(world: World, founder: Founder) -> Banner {
 }
 
 fn is_reached(world: World, founder: Founder, island: Island) -> Bool {
+  claim result == any place in 0..population {
+    island_of(place) == island and world.living.people[place].ancestors[founder]
+  }
+
   start = island * island_size
   world.living.people[start..start + island_size].any(someone => someone.descends_from(founder))
 }
 
-// A closed crossing that has descendants on one shore, and none anywhere beyond the other.
+// Whether a closed crossing has descendants on one shore, and none anywhere beyond the other.
+spec fn holds_back(crossing: Int, seas: Seas, reached: [Bool]) -> Bool {
+  0 <= crossing < crossing_count
+    and reached.size == island_count
+    and not seas[crossing]
+    and ((reached[crossing] and every island in crossing + 1..island_count { not reached[island] })
+      or (reached[crossing + 1] and every island in 0..crossing + 1 { not reached[island] }))
+}
+
 fn barrier(world: World, reached: [Bool]) -> Crossing? {
+  require reached.size == island_count
+  claim if result is some(crossing) { holds_back(crossing, world.seas, reached) }
+  claim if result is none {
+    every crossing in 0..crossing_count { not holds_back(crossing, world.seas, reached) }
+  }
+
   for crossing in 0..crossing_count {
     (west, east) = (reached[..crossing + 1], reached[crossing + 1..])
     is_edge =
@@ -91,16 +113,47 @@ fn progress(world: World, founder: Founder) -> Text {
   "The family lives on {extent}{genes}."
 }
 
-// Names the founders who met this fate in the living generation, if any did.
-fn latest(world: World, fate: Fate) -> Text? {
+spec fn has_fate(world: World, founder: Int, fate: Fate) -> Bool {
+  0 <= founder < population and is_true_fate(fate, founder, world.living.people)
+}
+
+spec fn is_news(world: World, founder: Int, fate: Fate) -> Bool {
+  has_fate(world, founder, fate) and world.lines[founder].since == world.number
+}
+
+// The founders who met this fate in the living generation.
+fn newly_decided(world: World, fate: Fate) -> List<Founder> {
+  claim result == range_list(0, population).filter(who => is_news(world, who, fate))
+
   var founders = List<Founder>()
   for founder in 0..population {
+    invariant founders == range_list(0, founder).filter(who => is_news(world, who, fate))
+
     family = world.lines[founder]
     if family.fate == fate and family.since == world.number { founders.push(founder) }
   }
 
+  founders
+}
+
+// Names the first of them, if there are any, and counts the rest.
+fn latest(world: World, fate: Fate) -> Text? {
+  founders = newly_decided(world, fate)
   first = names.founder(try founders.first())
   if founders.size == 1 { first } else { "{first} +{founders.size - 1} more" }
+}
+
+// How many founders are everybody's ancestor, and how many are nobody's.
+data Totals { universal: Size, ended: Size }
+
+fn Totals.of(world: World) -> Totals {
+  claim result.universal == range_list(0, population).count(who => has_fate(world, who, :universal))
+  claim result.ended == range_list(0, population).count(who => has_fate(world, who, :ended))
+
+  Totals {
+    universal: world.lines.count(family => family.fate == :universal),
+    ended: world.lines.count(family => family.fate == :ended),
+  }
 }
 
 // One line about all of the founders: what has just happened to them, or else where they stand.
@@ -110,8 +163,7 @@ pub fn bulletin(world: World) -> Text {
   if latest(world, :ended) is some(who) { items.push("Line ended: {who}") }
   if not items.is_empty() { return items.join(" · ") }
 
-  universal = world.lines.count(family => family.fate == :universal)
-  ended = world.lines.count(family => family.fate == :ended)
+  Totals { universal, ended } = Totals.of(world)
   if universal + ended == population {
     "Everyone now has the very same ancestors: {universal} of the {population} founders."
   } else {
