@@ -136,11 +136,17 @@ fn newly_decided(world: World, fate: Fate) -> List<Founder> {
   founders
 }
 
-// Names the first of them, if there are any, and counts the rest.
-fn latest(world: World, fate: Fate) -> Text? {
-  founders = newly_decided(world, fate)
+// Names the first of these founders, if there are any, and counts the rest.
+fn in_brief(founders: [Founder]) -> Text? {
   first = names.founder(try founders.first())
   if founders.size == 1 { first } else { "{first} +{founders.size - 1} more" }
+}
+
+fn latest(universal: [Founder], ended: [Founder]) -> Text? {
+  var items = List<Text>()
+  if in_brief(universal) is some(who) { items.push("Now everybody's ancestor: {who}") }
+  if in_brief(ended) is some(who) { items.push("Line ended: {who}") }
+  if items.is_empty() { none } else { items.join(" · ") }
 }
 
 // How many founders are everybody's ancestor, and how many are nobody's.
@@ -158,10 +164,9 @@ fn Totals.of(world: World) -> Totals {
 
 // One line about all of the founders: what has just happened to them, or else where they stand.
 pub fn bulletin(world: World) -> Text {
-  var items = List<Text>()
-  if latest(world, :universal) is some(who) { items.push("Now everybody's ancestor: {who}") }
-  if latest(world, :ended) is some(who) { items.push("Line ended: {who}") }
-  if not items.is_empty() { return items.join(" · ") }
+  if latest(newly_decided(world, :universal), newly_decided(world, :ended)) is some(text) {
+    return text
+  }
 
   Totals { universal, ended } = Totals.of(world)
   if universal + ended == population {

@@ -86,3 +86,125 @@ test "a closed sea is no barrier to a family that's already past it, or not yet 
   expect barrier(world, [true, false, false, false, false]) is none
   expect barrier(world, [false, false, true, true, false]) == 1
 }
+
+// What somebody who looked at each living person would find of one founder's family.
+data Sighting { descendants: Int, carriers: Int, homes: List<Int> }
+
+fn Sighting.of(world: World, founder: Founder) -> Sighting {
+  var seen = Sighting { descendants: 0, carriers: 0, homes: [] }
+  for place, someone in world.living.people {
+    if someone.genome.has_piece_of(founder) { seen.carriers += 1 }
+    if someone.ancestors[founder] {
+      seen.descendants += 1
+      seen.homes.push_unique(place / 24)
+    }
+  }
+
+  seen
+}
+
+// A plain model of the banner's second line. `past` has a sighting for each generation so far.
+fn detail_from(past: [Sighting], seas: Seas) -> Text {
+  now = past[past.size - 1]
+  if past.size == 1 {
+    return "Choose a founder with the arrow keys, and press Space to find out."
+  }
+
+  if past.find_where(seen => seen.descendants == 0) is some(ended) {
+    return "Since generation {ended}, nobody alive descends from them. Choose another founder."
+  }
+
+  if past.find_where(seen => seen.descendants == 120) is some(reached) {
+    genes = match past.find_where(seen => seen.carriers == 0) {
+      some(lost) => "The last piece was lost in generation {lost}."
+      none if now.carriers == 1 => "Their genes live on in 1 person."
+      none => "Their genes live on in {now.carriers} people."
+    }
+
+    return "Reached everyone in generation {reached}. {genes}"
+  }
+
+  // Key n is for the sea to the west of island n.
+  for key in [now.homes[0], now.homes[now.homes.size - 1] + 1] {
+    if 1 <= key <= 4 and not seas[key - 1] {
+      return "A closed sea holds the family back. Press {key} to open it."
+    }
+  }
+
+  extent = ["1 island", "2 islands", "3 islands", "4 islands", "every island"][now.homes.size - 1]
+  genes = if now.carriers == 0 { ", but its founder's genes are gone" } else { "" }
+  "The family lives on {extent}{genes}."
+}
+
+// A plain model of the line of news. `pasts` has each founder's sightings.
+fn bulletin_from(pasts: [List<Sighting>]) -> Text {
+  var items = List<Text>(), totals = List<Int>()
+  for (descendants, label) in [(120, "Now everybody's ancestor"), (0, "Line ended")] {
+    var fresh = List<Text>(), total = 0
+    for founder, past in pasts {
+      generations = past.count(seen => seen.descendants == descendants)
+      if generations > 0 { total += 1 }
+      if generations == 1 { fresh.push(names.founder(founder)) }
+    }
+
+    totals.push(total)
+    if fresh.size == 1 { items.push("{label}: {fresh[0]}") }
+    if fresh.size > 1 { items.push("{label}: {fresh[0]} +{fresh.size - 1} more") }
+  }
+
+  if not items.is_empty() { return items.join(" · ") }
+  if totals.sum() == 120 {
+    return "Everyone now has the very same ancestors: {totals[0]} of the 120 founders."
+  }
+
+  "Of 120 founders' lines, {totals[0]} reached everyone and {totals[1]} ended."
+}
+
+// In each step a crossing may be opened or closed. It returns all that was said.
+fn compare_with_models(seed: u64, steps: [Crossing?]) -> Set<Text> {
+  var world = World.new(seed), pasts = List.filled(population, List<Sighting>())
+  var said = Set<Text>()
+  for step in steps {
+    if step is some(crossing) { world.toggle(crossing) }
+    for founder in 0..population {
+      pasts[founder].push(Sighting.of(world, founder))
+      detail = banner(world, founder).detail
+      expect detail == detail_from(pasts[founder], world.seas)
+      said.add(detail)
+    }
+
+    expect bulletin(world) == bulletin_from(pasts)
+    said.add(bulletin(world))
+    world.advance()
+  }
+
+  said
+}
+
+test "every number and date in the news is what looking at the people shows" {
+  var said = Set<Text>()
+  for seed in 1..4 {
+    said.add_all(compare_with_models(u64(seed), List.filled(50, none)))
+  }
+
+  // These histories have to reach the rarer wordings, or they'd go unchecked.
+  for words in ["in 1 person", "on 1 island", "every island", "are gone", "piece was lost"] {
+    expect said.any(text => text.contains(words))
+  }
+
+  expect said.any(text => text.starts_with("Line ended"))
+  expect said.any(text => text.starts_with("Now everybody's"))
+  expect said.any(text => text.starts_with("Of 120") and not text.contains(" 0 "))
+  expect said.any(text => text.starts_with("Everyone now"))
+}
+
+test "the news stays true as seas open and close" (seed: u64, steps: [Crossing?; 12]) {
+  _ = compare_with_models(seed, steps)
+}
+
+// Lines end early and reach everyone late, so none of the first 4,000 seeds has both at once.
+// Nor does a history give one name alone, since the two founders in a couple share their fate.
+test "when lines end and reach everyone in one generation, the bulletin tells of both" {
+  expect latest([112, 113, 114], [0])
+    == "Now everybody's ancestor: Quileth +2 more · Line ended: Ada"
+}
