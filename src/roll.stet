@@ -3,9 +3,9 @@ import extra/tui { Color, Frame }
 import ./app { App }
 import ./genome { Founder }
 import ./islands { island_of, island_size, population }
-import ./line { Line }
 import ./palette { bold, ink }
 import ./sea_map
+import ./world { World }
 
 // Founders are listed in columns of this many.
 pub const rows = 2
@@ -17,10 +17,15 @@ pub table Standing | mark: Str | color: Color  | meaning: Str {
   ghost            | "☼"       | palette.gold  | "same, genes lost"
 }
 
-pub fn standing(family: Line) -> Standing {
-  claim (result is :universal | :ghost) == (family.fate == :universal)
-  claim (result == :ended) == (family.fate == :ended)
+pub fn standing(world: World, founder: Founder) -> Standing {
+  spec people = world.living.people
+  claim (result is :universal | :ghost) == (every someone in people { someone.ancestors[founder] })
+  claim (result == :ended) == (every someone in people { not someone.ancestors[founder] })
+  claim (result == :ghost) == (every someone in people {
+    someone.ancestors[founder] and not someone.genome.has_piece_of(founder)
+  })
 
+  family = world.lines[founder]
   match family.fate {
     :undecided => :living
     :ended => :ended
@@ -51,7 +56,7 @@ pub fn draw(edit frame: Frame, exhibit: App) {
   for founder in 0..population {
     from_middle = (founder % island_size - island_size / 2).floor_div(rows)
     column = sea_map.middle_column(island_of(founder), frame.columns) + from_middle * step
-    status = standing(exhibit.world.lines[founder])
+    status = standing(exhibit.world, founder)
     style = tui.Style { ..ink(status.color, palette.slate), reverse: founder == exhibit.chosen }
     frame.put(column, founder % rows, status.mark, style)
   }
