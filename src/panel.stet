@@ -1,6 +1,6 @@
 // The chosen founder's numbers, and what's left of their chromosomes.
 import extra/tui { Frame, Style }
-import ./genome { Founder, chromosomes, genome_size }
+import ./genome { Founder, Piece, chromosomes, genome_size }
 import ./islands { population }
 import ./palette { Kinship, ink }
 import ./person { Person }
@@ -18,11 +18,34 @@ data Lights {
   second: [Bool; genome_size] = [false; genome_size],
 }
 
+spec fn has_piece(someone: Person, at: Int, piece: Piece) -> Bool {
+  0 <= at < genome_size
+    and (someone.genome.first[at] == piece or someone.genome.second[at] == piece)
+}
+
+// Whether the lights at a position are on for just those of the founder's two pieces that are left.
+spec fn shows_survivors(lights: Lights, at: Int, founder: Founder, people: [Person]) -> Bool {
+  0 <= at < genome_size
+    and lights.first[at]
+      == (any someone in people { has_piece(someone, at, Piece { founder, side: :first }) })
+    and lights.second[at]
+      == (any someone in people { has_piece(someone, at, Piece { founder, side: :second }) })
+}
+
 // The pieces of the founder's own chromosomes that anybody still has.
 fn surviving_pieces(people: [Person], founder: Founder) -> Lights {
+  claim every at in 0..genome_size { shows_survivors(result, at, founder, people) }
+
   var lights = Lights {}
-  for someone in people {
+  for seen, someone in people {
+    invariant every at in 0..genome_size { shows_survivors(lights, at, founder, people[..seen]) }
+
     for at in 0..genome_size {
+      invariant every done in 0..at { shows_survivors(lights, done, founder, people[..seen + 1]) }
+      invariant every left in at..genome_size {
+        shows_survivors(lights, left, founder, people[..seen])
+      }
+
       for piece in [someone.genome.first[at], someone.genome.second[at]] {
         if piece.founder != founder { continue }
         match piece.side {
@@ -36,8 +59,18 @@ fn surviving_pieces(people: [Person], founder: Founder) -> Lights {
   lights
 }
 
+spec fn shows_inheritance(lights: Lights, someone: Person, founder: Founder) -> Bool {
+  every at in 0..genome_size {
+    lights.first[at] == (someone.genome.first[at].founder == founder)
+      and lights.second[at] == (someone.genome.second[at].founder == founder)
+  }
+}
+
 // The pieces of one person's chromosomes that came from the founder.
 fn inherited_pieces(someone: Person, founder: Founder) -> Lights {
+  claim shows_inheritance(result, someone, founder)
+  claim result.count() == pieces_from(founder, someone)
+
   var lights = Lights {}
   for at in 0..genome_size {
     lights.first[at] = someone.genome.first[at].founder == founder
@@ -51,6 +84,22 @@ fn Lights.count(self) -> Int {
   @first.count(is_lit => is_lit) + @second.count(is_lit => is_lit)
 }
 
+spec fn pieces_from(founder: Founder, someone: Person) -> Int {
+  someone.genome.first.count(piece => piece.founder == founder)
+    + someone.genome.second.count(piece => piece.founder == founder)
+}
+
+// The place of the person who has the most of the founder's pieces.
+fn top_carrier(people: [Person], founder: Founder) -> Size {
+  claim result < people.size
+  claim every someone in people {
+    pieces_from(founder, someone) <= pieces_from(founder, people[result])
+  }
+
+  people.find_max_by(someone => inherited_pieces(someone, founder).count())
+    else panic("somebody is always alive")
+}
+
 pub fn draw(edit frame: Frame, world: World, founder: Founder) {
   step = frame.rows / rows
   tally = world.lines[founder].tally
@@ -61,8 +110,7 @@ pub fn draw(edit frame: Frame, world: World, founder: Founder) {
   left = surviving_pieces(people, founder)
   draw_chromosomes(edit frame, 2 * step, "Genes left", left, ink(palette.pink, palette.slate))
 
-  shares = people.map(someone => inherited_pieces(someone, founder))
-  most = shares.max_by(lights => lights.count()) else panic("somebody is always alive")
+  most = inherited_pieces(people[top_carrier(people, founder)], founder)
   draw_chromosomes(edit frame, 3 * step, "Top carrier", most, ink(palette.rose, palette.stone))
 
   adults = world.number * population
