@@ -1,3 +1,5 @@
+import ./cells { Cells }
+
 fn drawn(history: [Tally], number: Size) -> List<Text> {
   var frame = Frame.new((31, 3))
   draw(edit frame, history, number)
@@ -19,3 +21,15 @@ test "a long history is squeezed in, and ends with the living" {
 expect cell(20, 3) == ("▃", ink(palette.pink, palette.gold))
 expect cell(4, 3) == ("▄", ink(palette.pink, palette.slate))
 expect cell(4, -5) == ("▄", ink(palette.gold, palette.slate))
+
+test "carriers are drawn in pink, in front of the descendants in gold" {
+  var frame = Frame.new((31, 5))
+  draw(edit frame, [Tally { descendants: 105, carriers: 45 }], 0)
+  cells = Cells.of(frame)
+  expect List.filled_by(4, row => (cells.at(0, row).mark, cells.at(0, row).style)) == [
+    ('▄', ink(palette.gold, palette.slate)),
+    ('█', ink(palette.gold, palette.slate)),
+    ('▄', ink(palette.pink, palette.gold)),
+    ('█', ink(palette.pink, palette.gold)),
+  ]
+}

@@ -1,8 +1,10 @@
 // A Session runs the view with no terminal.
 import extra/tui { Frame }
+import ./cells { Cells }
 
 const left = "\x1b[D"
 const right = "\x1b[C"
+const up = "\x1b[A"
 const down = "\x1b[B"
 
 type Visit { exhibit: App, session: ui.Session }
@@ -154,4 +156,111 @@ test "a window that's too small says what it needs" {
 test "a screen of any size can be drawn" (columns: u8, rows: u8) {
   var visit = Visit.new((Int(columns), Int(rows)))
   expect visit.frame().rows == rows
+}
+
+// Whether all that `draw` puts in a frame of this size is on the screen, from this corner.
+fn shows(screen: Cells, corner: (Int, Int), size: (Int, Int), draw: fn(edit Frame)) -> Bool {
+  var frame = Frame.new(size)
+  draw(edit frame)
+  part = Cells.of(frame)
+  for row in 0..size.1 {
+    for column in 0..size.0 {
+      (wanted, seen) = (part.at(column, row), screen.at(corner.0 + column, corner.1 + row))
+      if seen.mark != wanted.mark or (wanted.mark != ' ' and seen != wanted) { return false }
+    }
+  }
+
+  true
+}
+
+// Each part's own tests say what it draws. This one checks what the screen gives it to draw.
+test "every part of the screen is about the chosen founder and the living generation" {
+  (columns, rows, panel_rows) = each((80, 24, 5), (150, 44, 10))
+  var visit = Visit.new((columns, rows)), kinds = Set<news.Announcement>()
+  visit.press(left + left + "3")
+  for generation in 0..45 {
+    exhibit = copy visit.exhibit
+    (world, founder) = (exhibit.world, exhibit.chosen)
+    frame = visit.frame()
+    (screen, text) = (Cells.of(frame), frame.text())
+    lines = text.lines()
+    panel_top = rows - 2 - panel_rows
+    map_rows = panel_top - 8
+
+    expect lines[0].ends_with("Generation {generation} · year {(25 * generation).with_commas()}")
+    expect shows(
+      screen,
+      (0, 1),
+      (columns, map_rows),
+      (edit part) => sea_map.draw(edit part, exhibit),
+    )
+    expect shows(
+      screen,
+      (0, map_rows + 2),
+      (columns, 3),
+      (edit part) => roll.draw(edit part, exhibit),
+    )
+    expect shows(screen, (1, panel_top), (53, panel_rows), (edit part) => {
+      panel.draw(edit part, world, founder)
+    })
+
+    expect shows(screen, (54, panel_top), (columns - 55, panel_rows), (edit part) => {
+      chart.draw(edit part, world.lines[founder].history, generation)
+    })
+
+    expect lines[rows - 2].trim() == news.bulletin(world)
+
+    told = news.banner(world, founder)
+    kinds.add(told.kind)
+    expect lines[panel_top - 3].trim() == told.headline
+      and lines[panel_top - 2].trim() == told.detail
+    expect screen.at(columns / 2, panel_top - 3).style.background == match told.kind {
+      :just_founded | :spreading => palette.night
+      :ended => palette.maroon
+      :universal | :ghost => palette.gold
+    }
+
+    visit.press(if generation == 3 { "3n" } else { right + down + "n" })
+  }
+
+  expect kinds.size == news.Announcement.all.size
+}
+
+test "each arrow chooses the founder on that side" {
+  (key, name) = each((left, "Kali"), (right, "Ori"), (up, "Neni"), (down, "Neni"))
+  var visit = Visit.new()
+  visit.exhibit.chosen = 60
+  visit.press(key)
+  expect visit.text().contains("Will {name} of Kesi become everybody's ancestor?")
+}
+
+test "Space and Enter play and pause, and the bottom line says which they'll do" {
+  key = each(" ", "\r")
+  var visit = Visit.new()
+  expect visit.text().lines()[23].trim()
+    == "←↑↓→ founder  1-4 seas  Space play   n next  r restart  ? about  q quit"
+  visit.press(key)
+  expect visit.exhibit.is_running and visit.text().contains("Space pause")
+  visit.press(key)
+  expect not visit.exhibit.is_running and visit.text().contains("Space play")
+}
+
+test "n gives the next generation its full time, and r opens every sea" {
+  var visit = Visit.new()
+  visit.press(" 13")
+  visit.wait(2s)
+  visit.press("n")
+  visit.wait(2400ms)
+  expect visit.exhibit.world.number == 1
+  visit.press("R")
+  expect visit.exhibit.world.number == 0 and visit.exhibit.world.seas == islands.all_open
+}
+
+test "the explanation gives each mark its meaning" {
+  var visit = Visit.new()
+  visit.press(each("?", "h", "H"))
+  text = visit.text()
+  expect text.contains("120 people live on 5 islands")
+  expect text.contains("◆ a descendant who carries a piece of the founder's chromosomes")
+  expect text.contains("● a descendant who carries none") and text.contains("○ not a descendant")
 }
