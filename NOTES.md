@@ -26,4 +26,5 @@
 - The founders have the same names in every history, and a new history chooses one at random.
 - The chart shows the last 100 generations at most.
 - Time stands still while the explanation is open, and the key that closes it does nothing else.
-- In a window that's too small, a message replaces the display, and time goes on.
+- In a window that's too small, a message replaces the display, the explanation closes, and time
+  goes on.

@@ -27,6 +27,9 @@ pub fn show(edit exhibit: App) {
   ui.with_size((columns, rows) => {
     if columns < min_columns or rows < min_rows {
       ui.text("Please make the window at least {min_columns} by {min_rows}, or press q to quit.")
+
+      // The explanation can't be seen here, so it mustn't stop time or swallow that q.
+      if exhibit.is_explaining and ui.after("close", app.tick) { exhibit.is_explaining = false }
     } else {
       ui.column(height: :fill, style: ink(palette.white), () => screen(exhibit, rows))
       if exhibit.is_explaining { about.show() }

@@ -264,3 +264,16 @@ test "the explanation gives each mark its meaning" {
   expect text.contains("◆ a descendant who carries a piece of the founder's chromosomes")
   expect text.contains("● a descendant who carries none") and text.contains("○ not a descendant")
 }
+
+test "in a window that's too small, time goes on and q quits, even if the explanation was asked for" {
+  is_asked_first = each(true, false)
+  var visit = Visit.new()
+  visit.press(if is_asked_first { " ?" } else { " " })
+  visit.session.resize((60, 20))
+  _ = visit.frame()
+  if not is_asked_first { visit.press("?") }
+  visit.wait(3s)
+  expect visit.exhibit.world.number == 1 and visit.text().contains("press q")
+  visit.press("q")
+  expect visit.session.has_quit()
+}
