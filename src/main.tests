@@ -2,6 +2,9 @@
 import sockets { FakeSignals }
 import system { FakeEnv, FakeLog, FakeStdin, FakeStdout }
 import unix { FakeTerminal }
+import extra/tui
+import ./names
+import ./news
 
 with Env = FakeEnv.new(),
   Log = FakeLog.new(),
@@ -34,4 +37,46 @@ test "the terminal is put back after SIGTERM" {
 test "it says so if there's no terminal" {
   Terminal.attached = false
   expect main() == 1 and Log.lines.any(line => line.contains("can't use the terminal"))
+}
+
+// Runs main with these arguments, steps through three generations, and returns the screen.
+fn screen_after_three(arguments: List<Text>) -> Text {
+  Env.arguments = arguments
+  Stdout.out = []
+  Stdin.after(1s, "nnn")
+  Stdin.after(2s, "q")
+  expect main() == 0
+
+  // What comes after this puts the terminal back, and wipes the display.
+  leaving = Stdout.out.find_bytes("\x1b[?1049l") else panic("it didn't leave the full screen")
+  var terminal_screen = tui.Pane.new(80, 24, 0)
+  _ = terminal_screen.push(Stdout.out[..leaving])
+  text = terminal_screen.frame(0).text()
+  expect text.contains("Generation 3")
+  text
+}
+
+test "--seed gives that seed's history, each time" {
+  run_as_written()
+  seed: u64 = each(0, 5, u64.max_value())
+  var expected = App.new(seed)
+  for _ in 0..3 { expected.next_generation() }
+
+  text = screen_after_three(["--seed", "{seed}"])
+  expect text.contains(names.founder_in_full(expected.chosen))
+  expect text.contains(news.bulletin(expected.world))
+  expect screen_after_three(["--seed", "{seed}"]) == text
+  expect screen_after_three(["--seed", "6"]) != text
+}
+
+test "without --seed, each run has a new history" {
+  run_as_written()
+  expect Set.of(List.filled_by(3, _ => screen_after_three([]))).size == 3
+}
+
+test "a seed that isn't a whole number from 0 up is refused, before the terminal is touched" {
+  run_as_written()
+  Env.arguments = ["--seed", each("five", "-1", "18446744073709551616")]
+  Stdin.after(1s, "q")
+  expect main() == 2 and not Terminal.has_set_mode
 }
