@@ -1,5 +1,6 @@
 // The exhibit: a world, the founder who's being followed in it, and the passing of time.
 import random { Rng }
+import ./generation { follows }
 import ./genome { Founder }
 import ./islands { Crossing, population }
 import ./world { World }
@@ -29,6 +30,8 @@ pub type App {
   idle: Duration = 0s,
   rng: Rng,
 }
+  // The clock never runs past the end of a generation, which would then last for ever.
+  claim @age < ticks_per_generation
 
 pub fn App.new(seed: u64) -> App {
   var rng = random.new(seed)
@@ -44,13 +47,29 @@ pub fn App.toggle_crossing(edit self, crossing: Crossing) { @world.toggle(crossi
 pub fn App.on_any_key(edit self) { @idle = 0s }
 
 pub fn App.on_tick(edit self) {
+  spec starts_over = old @idle + tick >= start_over_after
+
+  // A tick leaves the world alone or moves it on by one generation, so no news is skipped.
+  claim starts_over
+    or identical(@world, old @world)
+    or (@world.number == old @world.number + 1
+      and @world.seas == old @world.seas
+      and follows(@world.living, old @world.living, old @world.seas))
+  claim if old @is_explaining and not starts_over {
+    identical(@world, old @world) and @age == old @age
+  }
+
+  // It never takes the founder or the pause away from a visitor who's still there.
+  claim if old @idle + tick < unattended_after {
+    @chosen == old @chosen and @is_running == old @is_running
+  }
+
   @idle += tick
   if @idle >= start_over_after { return @start_over() }
   if @is_explaining { return }
   if @idle >= unattended_after { @play_unattended() }
   if not @is_running { return }
-  @age += 1
-  if @age == ticks_per_generation { @next_generation() }
+  if @age + 1 == ticks_per_generation { @next_generation() } else { @age += 1 }
 }
 
 // Starts a world that's waiting to begin, and moves on from a founder whose line has ended.

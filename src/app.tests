@@ -47,3 +47,46 @@ test "a seed gives the same history each time" (seed: u64) {
 
   expect one.chosen == other.chosen and one.world.living.parents == other.world.living.parents
 }
+
+test "unattended, it shows the end of a line for three generations" {
+  var exhibit = App.new(1), future = copy exhibit.world
+  future.advance()
+  childless = future.lines.find_where(family => family.fate == :ended) else panic("none")
+  exhibit.chosen = childless
+  while exhibit.world.number < 4 {
+    expect exhibit.chosen == childless
+    exhibit.on_tick()
+  }
+
+  exhibit.on_tick()
+  expect exhibit.world.lines[exhibit.chosen].fate != :ended
+}
+
+test "unattended, it stays with a founder whose line goes on" {
+  var exhibit = App.new(1)
+  founder = exhibit.chosen
+  exhibit.wait(179s)
+  expect exhibit.chosen == founder and exhibit.world.lines[founder].fate == :universal
+}
+
+test "it starts over even if the last visitor left the explanation open" {
+  var exhibit = App.new(1)
+  exhibit.next_generation()
+  exhibit.is_explaining = true
+  exhibit.wait(179s)
+  expect exhibit.world.number == 1 and exhibit.is_explaining
+  exhibit.wait(1s)
+  expect exhibit.world.number == 0 and not exhibit.is_explaining
+}
+
+test "each new start has another history, and a founder chosen at random" {
+  var exhibit = App.new(1), homes = Set<Int>(), histories = Set<List<Int>>()
+  for _ in 0..30 {
+    exhibit.start_over()
+    exhibit.next_generation()
+    homes.add(islands.island_of(exhibit.chosen))
+    histories.add(exhibit.world.living.parents.map(couple => Int(couple.one)))
+  }
+
+  expect homes.size == 5 and histories.size == 30
+}
