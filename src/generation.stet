@@ -14,6 +14,8 @@ pub type Generation {
   pub readonly voyages: List<Voyage>,
 }
   claim @people.size == population
+  // So few sail that no island is ever left without a couple.
+  claim @voyages.size <= islands.island_size - 2
 
 pub fn Generation.founders(edit rng: Rng) -> Generation {
   claim every place in 0..population {
@@ -44,17 +46,26 @@ spec fn are_settlers(places: [Place], island: Int, seas: Seas) -> Bool {
 // Pairs off at random those who settle on an island. With an odd number, one stays single.
 fn Generation.couples_on(self, island: Island, seas: Seas, edit rng: Rng) -> List<Couple> {
   claim every couple in result { can_meet(couple, island, seas) }
+  claim not result.is_empty()
 
   var singles = List<Place>()
   for place in 0..population {
     invariant are_settlers(singles, island, seas) and every single in singles { single < place }
 
+    // Everyone so far who was born on this island has stayed, or else has a voyage.
+    invariant singles.size + @voyages.count(voyage => voyage.traveler < place)
+      >= min(place - island * islands.island_size, islands.island_size)
+
+    prove @voyages.count(voyage => voyage.traveler < place + 1)
+      == @voyages.count(voyage => voyage.traveler < place)
+        + @voyages.count(voyage => voyage.traveler == place)
     if home_of(place, @voyages, seas) == island { singles.push(place) }
   }
 
   var couples = List<Couple>()
   while singles.size >= 2 {
     invariant are_settlers(singles, island, seas)
+    invariant singles.size >= 2 or not couples.is_empty()
 
     one = singles.remove(rng.below(singles.size))
     other = singles.remove(rng.below(singles.size))
@@ -72,10 +83,6 @@ fn Generation.choose_parents(self, seas: Seas, edit rng: Rng) -> List<Couple> {
   var parents = List<Couple>()
   for island in 0..islands.island_count {
     couples = @couples_on(island, seas, edit rng)
-    if couples.is_empty() {
-      panic("at most two people leave an island, so it has couples")
-    }
-
     for _ in 0..islands.island_size { parents.push(couples[rng.below(couples.size)]) }
   }
 

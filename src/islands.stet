@@ -38,9 +38,15 @@ pub fn Voyage.is_eastward(self) -> Bool { @to > island_of(@traveler) }
 
 // Picks those of a generation who want to sail: at most one from each island in each direction.
 pub fn plan_voyages(edit rng: Rng) -> List<Voyage> {
+  claim result.size <= 2 * island_count
+
   var voyages = List<Voyage>()
   for island in 0..island_count {
-    for to in [island - 1, island + 1] {
+    invariant voyages.size <= 2 * island
+
+    for tried, to in [island - 1, island + 1] {
+      invariant voyages.size <= 2 * island + tried
+
       if not (0 <= to < island_count) or rng.below(generations_per_voyage) != 0 { continue }
       traveler = island * island_size + rng.below(island_size)
       if voyages.all(voyage => voyage.traveler != traveler) {
@@ -62,6 +68,7 @@ pub spec fn is_reachable(from: Int, to: Int, seas: Seas) -> Bool {
 // The island where the person who was born in this place settles down.
 pub fn home_of(place: Place, voyages: [Voyage], seas: Seas) -> Island {
   claim is_reachable(island_of(place), result, seas)
+  claim result == island_of(place) or any voyage in voyages { voyage.traveler == place }
 
   match voyages.first_where(voyage => voyage.traveler == place) {
     some(voyage) if seas[voyage.crossing()] => voyage.to
