@@ -40,3 +40,45 @@ test "one closed sea keeps two peoples apart, and they mix once it opens" {
   for _ in 0..60 { living = living.next(all_open, edit rng) }
   expect living.people.all(someone => someone.ancestors == living.people[0].ancestors)
 }
+
+test "everyone who stays or lands on an island pairs off there, but for an odd one out" (
+  seed: u32,
+  seas: Seas,
+) {
+  var rng = random.new(seed), homes = List.filled_by(population, place => place / 24)
+  founders = Generation.founders(edit rng)
+  for voyage in founders.voyages {
+    if seas[min(voyage.traveler / 24, voyage.to)] { homes[voyage.traveler] = voyage.to }
+  }
+
+  for island in 0..islands.island_count {
+    couples = founders.couples_on(island, seas, edit rng)
+    expect couples.size == homes.count(home => home == island) / 2
+    expect couples.all(couple => homes[couple.one] == island and homes[couple.other] == island)
+  }
+}
+
+test "any two on an island are about as likely to pair off" {
+  var rng = random.new(1), times = Map<(Int, Int), Int>()
+  founders = Generation.founders(edit rng)
+  for _ in 0..2300 {
+    for couple in founders.couples_on(0, [false; 4], edit rng) {
+      times.increment((min(couple.one, couple.other), max(couple.one, couple.other)))
+    }
+  }
+
+  // Each has 23 possible partners, so a pair is expected 100 times.
+  expect times.size == 24 * 23 / 2 and times.all((_, count) => 55 < count < 145)
+}
+
+test "each child is born to a random couple, so about one couple in eight has none" {
+  var rng = random.new(1), childless = 0
+  founders = Generation.founders(edit rng)
+  for _ in 0..100 {
+    parents = founders.choose_parents([false; 4], edit rng)
+    childless += 60 - Set.of(parents.map(couple => couple.one)).size
+  }
+
+  // Of 6,000 couples, (11/12)^24 of them is 743.
+  expect 650 < childless < 840
+}

@@ -52,3 +52,10 @@ test "chromosomes are dealt independently" {
   boundary = chromosomes[1].start
   expect 900 < many_strands().count(strand => strand[boundary - 1] == strand[boundary]) < 1100
 }
+
+test "a crossover can come between any two pieces" {
+  strands = many_strands()
+  for at in 1..genome_size {
+    expect strands.count(strand => strand[at] != strand[at - 1]) > 20
+  }
+}

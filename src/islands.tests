@@ -24,3 +24,12 @@ test "each crossing carries about one person in a generation" {
 
   expect travelers.all(count => 900 < count < 1100)
 }
+
+test "anybody may be the one who sails" {
+  var rng = random.new(1), travelers = Set<Place>()
+  for _ in 0..1000 {
+    travelers.extend(plan_voyages(edit rng).map(voyage => voyage.traveler))
+  }
+
+  expect travelers.size == population
+}
