@@ -131,3 +131,11 @@ test "with twice the rows, the panel is the same but double-spaced" {
   (roomy, plain) = (frame.text(), drawn(world, 60))
   for row in 0..rows { expect roomy.lines()[2 * row] == plain.lines()[row] }
 }
+
+test "a founder's pieces are lit in shades of pink" {
+  var frame = Frame.new((columns, rows))
+  draw(edit frame, World.new(1), 5)
+  cells = Cells.of(frame)
+  expect cells.at(14, 2).style == ink(palette.pink, palette.slate)
+  expect cells.at(14, 3).style == ink(palette.rose, palette.stone)
+}

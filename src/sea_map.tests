@@ -193,3 +193,14 @@ test "the labels name the islands in order, with each sea's key and state betwee
   keys = Cells.of(frame).with_marks("1234")
   expect keys.map(key => key.style.color) == [palette.sky, palette.red, palette.sky, palette.sky]
 }
+
+test "travelers stay at home for the first half second of a generation" {
+  var exhibit = App.new(1)
+  exhibit.toggle_running()
+  for _ in 0..5 {
+    expect boats(exhibit) == 0
+    exhibit.on_tick()
+  }
+
+  expect boats(exhibit) > 0
+}

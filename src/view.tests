@@ -256,13 +256,20 @@ test "n gives the next generation its full time, and r opens every sea" {
   expect visit.exhibit.world.number == 0 and visit.exhibit.world.seas == islands.all_open
 }
 
-test "the explanation gives each mark its meaning" {
+test "the explanation gives each mark its meaning and its color" {
   var visit = Visit.new()
   visit.press(each("?", "h", "H"))
   text = visit.text()
   expect text.contains("120 people live on 5 islands")
   expect text.contains("◆ a descendant who carries a piece of the founder's chromosomes")
   expect text.contains("● a descendant who carries none") and text.contains("○ not a descendant")
+
+  legend = Cells.of(visit.frame())
+    .with_marks("◆●○")
+    .filter(found => { found.style.background == palette.slate })
+
+  expect legend.map(found => (found.mark, found.style.color))
+    == [('◆', palette.pink), ('●', palette.gold), ('○', palette.Kinship.unrelated.color)]
 }
 
 test "in a window that's too small, time goes on and q quits, even if the explanation was asked for" {
@@ -271,9 +278,12 @@ test "in a window that's too small, time goes on and q quits, even if the explan
   visit.press(if is_asked_first { " ?" } else { " " })
   visit.session.resize((60, 20))
   _ = visit.frame()
-  if not is_asked_first { visit.press("?") }
-  visit.wait(3s)
-  expect visit.exhibit.world.number == 1 and visit.text().contains("press q")
+  for number in 1..=2 {
+    if number > 1 or not is_asked_first { visit.press("?") }
+    visit.wait(3s)
+    expect visit.exhibit.world.number == number and visit.text().contains("press q")
+  }
+
   visit.press("q")
   expect visit.session.has_quit()
 }
