@@ -56,16 +56,12 @@ fn Generation.couples_on(self, island: Island, seas: Seas, edit rng: Rng) -> Lis
     invariant singles.size + @voyages.count(voyage => voyage.traveler < place)
       >= min(place - island * islands.island_size, islands.island_size)
 
-    prove @voyages.count(voyage => voyage.traveler < place + 1)
-      == @voyages.count(voyage => voyage.traveler < place)
-        + @voyages.count(voyage => voyage.traveler == place)
     if home_of(place, @voyages, seas) == island { singles.push(place) }
   }
 
   var couples = List<Couple>()
   while singles.size >= 2 {
     invariant are_settlers(singles, island, seas)
-    invariant singles.size >= 2 or not couples.is_empty()
 
     one = singles.remove(rng.below(singles.size))
     other = singles.remove(rng.below(singles.size))

@@ -44,9 +44,7 @@ pub fn plan_voyages(edit rng: Rng) -> List<Voyage> {
   for island in 0..island_count {
     invariant voyages.size <= 2 * island
 
-    for tried, to in [island - 1, island + 1] {
-      invariant voyages.size <= 2 * island + tried
-
+    for to in [island - 1, island + 1] {
       if not (0 <= to < island_count) or rng.below(generations_per_voyage) != 0 { continue }
       traveler = island * island_size + rng.below(island_size)
       if voyages.all(voyage => voyage.traveler != traveler) {

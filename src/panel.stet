@@ -42,9 +42,6 @@ fn surviving_pieces(people: [Person], founder: Founder) -> Lights {
 
     for at in 0..genome_size {
       invariant every done in 0..at { shows_survivors(lights, done, founder, people[..seen + 1]) }
-      invariant every left in at..genome_size {
-        shows_survivors(lights, left, founder, people[..seen])
-      }
 
       for piece in [someone.genome.first[at], someone.genome.second[at]] {
         if piece.founder != founder { continue }
