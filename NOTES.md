@@ -12,6 +12,7 @@
 5. Neither announcement is missed or late.
 6. Nobody crosses a sea that's closed.
 7. A person's ancestors are exactly those of their two parents.
+8. Every mark, number and date on the screen is true of the person or the founder that it's about.
 
 ## Other rules that a visitor would notice
 - Generations don't overlap, and each has 24 people on each island. One counts as 25 years.
@@ -24,7 +25,11 @@
   They move for good, before they pair off.
 - What counts is whether a crossing is open as the generation ends. Closing it turns its boats back.
 - The founders have the same names in every history, and a new history chooses one at random.
-- The chart shows the last 100 generations at most.
+- Travelers are shown at home for the first half second of a generation, and then in their boats.
+- If several people tie for "Top carrier", any one of them is shown.
+- The chart goes back 100 generations at most from the living one.
+- Unattended, it begins only a history in which no time has passed. One that was paused, or stepped
+  with n, waits until the exhibit starts over. It leaves a line three generations after it ended.
 - Time stands still while the explanation is open, and the key that closes it does nothing else.
 - In a window that's too small, a message replaces the display, the explanation closes, and time
   goes on.

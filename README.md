@@ -26,28 +26,57 @@ With no key for 30 seconds, it begins by itself, and moves on from a founder who
 With no key for 3 minutes, it starts over, even if it was paused.
 
 ## What's proved
+Of the population:
 - Everyone after the founders is the child of two different people in the generation before. One of
   their sets of chromosomes comes wholly from one parent and the other from the other, with each
   piece at the position where that parent had it.
 - A founder descends from no other founder, and a child descends from exactly the founders that
   either parent does.
-- Nobody carries a founder's genes without being a descendant.
-- The banner's choice of announcement is right for the people alive. It's "everybody's ancestor"
-  exactly when all descend from the founder, "ended" exactly when none does, and "nobody carries
-  their genes" exactly when all descend and none carries. A line that has ended or reached everyone
-  stays that way.
-- The counts that are kept of each founder's descendants and carriers are those of the people alive.
+- Nobody carries a founder's genes without being a descendant, and genes that are lost stay lost.
 - A child's parents were born on the child's island, or next to it across a sea that was open when
-  the child was born.
+  the child was born. Every island always has a couple.
+- The counts that are kept of each founder's descendants and carriers are those of the people alive.
+- A line that has ended or reached everyone stays that way. The date that's kept for that, or for
+  the loss of its genes, is the generation in which it happened.
+
+Of what a visitor is told:
+- The banner's choice of announcement is right for the people alive, and so is a founder's standing
+  on the roll. It's "everybody's ancestor" exactly when all descend from the founder, "ended"
+  exactly when none does, and "nobody carries their genes" exactly when all descend and none
+  carries.
+- The line of news gets the right totals, and exactly the founders whose lines were decided in the
+  living generation.
+- An island counts as reached exactly when a descendant was born there in the living generation.
+  Given those islands, a sea that's blamed for holding a family back is closed, with the family on
+  one shore and nowhere beyond. If there's such a sea, one is found.
+- The map's figure for a person is a carrier, a descendant or neither just as that person is. It
+  stands between their own island's straits, or else is on their own voyage over an open sea.
+- The lights for "Genes left" are exactly the founder's pieces that somebody has. The top carrier
+  has at least as many as anybody, and the lights for a person are exactly their pieces of that
+  founder.
+- Until the exhibit starts over, a tick of the clock passes one generation at most, and none while
+  the explanation is open. Until it's unattended, a tick never changes the founder or the pause.
 
 ## What's only tested
-Putting all of that on the screen is only tested: the words and dates, the line of news about other
-founders, the map, the boats, the chart and the chromosomes. So are the keys, the timing, playing
-unattended, that shuffling is fair, and that nobody has two partners. One test compares the lines
-with a family tree that knows only who each person's parents were. That every island has a couple
-is checked at run time, in each generation.
+The proofs stop at those values. Passing them to the screen, and turning them into words, marks and
+colors, is only tested:
+- The map, the roll and the panel are read back from what's drawn, and compared with the people
+  alive. Another test checks that each part of the screen is about the chosen founder.
+- The banner's numbers and dates, and the line of news, are compared word for word with a plain
+  model that looks at each person in each generation.
+- The chart, where boats are at sea, the count of those who have sailed and the explanation have
+  tests of their own.
+
+So are the keys, the timing, --seed, the rest of playing unattended, that shuffling, pairing, births
+and sailing are fair, that an open sea is really crossed, and that nobody has two partners. One test
+compares the lines with a family tree that knows only who each person's parents were.
+
+No rule rests on a check at run time. But it isn't proved that the program never panics, so indexes
+and sums keep their guards, and so does the search for a living line when it plays unattended.
 
 ## The files in src/
 - The population: islands, genome, person, generation, line and world, each built on those before.
 - The exhibit: app has the clock and the visitor's choices, and news has the announcements.
-- The screen: view has the layout and the keys, and draws with sea_map, roll, panel, chart and about.
+- The screen: view has the layout and the keys, and draws with sea_map, roll, panel, chart and
+  about.
+- For tests: cells reads a drawn frame back, with each cell's position and colors.
