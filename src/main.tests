@@ -3,6 +3,7 @@ import sockets { FakeSignals }
 import system { FakeEnv, FakeLog, FakeStdin, FakeStdout }
 import unix { FakeTerminal }
 import extra/tui
+import ./cells { Cells }
 import ./names
 import ./news
 
@@ -40,7 +41,7 @@ test "it says so if there's no terminal" {
 }
 
 // Runs main with these arguments, steps through three generations, and returns the screen.
-fn screen_after_three(arguments: List<Text>) -> Text {
+fn screen_after_three(arguments: List<Text>) -> tui.Frame {
   Env.arguments = arguments
   Stdout.out = []
   Stdin.after(1s, "nnn")
@@ -51,9 +52,9 @@ fn screen_after_three(arguments: List<Text>) -> Text {
   leaving = Stdout.out.find_bytes("\x1b[?1049l") else panic("it didn't leave the full screen")
   var terminal_screen = tui.Pane.new(80, 24, 0)
   _ = terminal_screen.push(Stdout.out[..leaving])
-  text = terminal_screen.frame(0).text()
-  expect text.contains("Generation 3")
-  text
+  frame = terminal_screen.frame(0)
+  expect frame.text().contains("Generation 3")
+  frame
 }
 
 test "--seed gives that seed's history, each time" {
@@ -62,16 +63,16 @@ test "--seed gives that seed's history, each time" {
   var expected = App.new(seed)
   for _ in 0..3 { expected.next_generation() }
 
-  text = screen_after_three(["--seed", "{seed}"])
+  text = screen_after_three(["--seed", "{seed}"]).text()
   expect text.contains(names.founder_in_full(expected.chosen))
   expect text.contains(news.bulletin(expected.world))
-  expect screen_after_three(["--seed", "{seed}"]) == text
-  expect screen_after_three(["--seed", "6"]) != text
+  expect screen_after_three(["--seed", "{seed}"]).text() == text
+  expect screen_after_three(["--seed", "6"]).text() != text
 }
 
 test "without --seed, each run has a new history" {
   run_as_written()
-  expect Set.of(List.filled_by(3, _ => screen_after_three([]))).size == 3
+  expect Set.of(List.filled_by(3, _ => screen_after_three([]).text())).size == 3
 }
 
 test "a seed that isn't a whole number from 0 up is refused, before the terminal is touched" {
@@ -79,4 +80,12 @@ test "a seed that isn't a whole number from 0 up is refused, before the terminal
   Env.arguments = ["--seed", each("five", "-1", "18446744073709551616")]
   Stdin.after(1s, "q")
   expect main() == 2 and not Terminal.has_set_mode
+}
+
+test "on a terminal with 16 colors, those who aren't descendants can be seen" {
+  run_as_written()
+  Env.vars["TERM"] = each("linux", "xterm", "screen")
+  others = Cells.of(screen_after_three(["--seed", "5"])).with_marks("○")
+  expect others.size > 100
+  for someone in others { expect someone.style.color != someone.style.background }
 }
