@@ -1,4 +1,5 @@
 // A Session runs the view with no terminal.
+import colors { ColorSupport }
 import extra/tui { Frame }
 import ./cells { Cells }
 
@@ -286,4 +287,34 @@ test "in a window that's too small, time goes on and q quits, even if the explan
 
   visit.press("q")
   expect visit.session.has_quit()
+}
+
+// What a terminal with these colors shows of a frame.
+fn on_terminal(frame: Frame, support: ColorSupport) -> Frame {
+  var pane = tui.Pane.new(80, 24, 0)
+  _ = pane.push(frame.runs().map(runs => tui.format_runs(runs, support)).join("\r\n"))
+  pane.frame(0)
+}
+
+test "whatever colors the terminal has, nothing is drawn in the color of its background" {
+  support = each(ColorSupport.ansi16, ColorSupport.ansi256)
+  var visit = Visit.new(), kinds = Set<news.Announcement>(), marks = Set<Char>()
+  visit.press(left + left + " ")
+  for generation in 0..45 {
+    visit.wait(500ms)
+    kinds.add(news.announcement(visit.exhibit.world, visit.exhibit.chosen))
+    if generation == 10 { visit.press("?") }
+    for runs in on_terminal(visit.frame(), support).runs() {
+      for run in runs.filter(one => not one.text.is_blank()) {
+        marks.extend(run.text.char_list())
+        expect run.style.color != run.style.background
+      }
+    }
+
+    visit.press(if generation < 2 { "3n" } else { right + down + "n" })
+  }
+
+  // The tour has to pass every banner, each kind of mark and the explanation.
+  expect kinds.size == news.Announcement.all.size
+  expect "○●◆«»╳•×♦☼■█╭".char_list().all(mark => marks.has(mark))
 }
