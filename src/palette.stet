@@ -17,8 +17,9 @@ pub const shallows: Color = :numbered(25)
 pub const grass: Color = :numbered(22)
 
 // How a living person is related to the chosen founder.
+// With 16 colors, a dull green becomes the green of the grass, so the unrelated are gray.
 pub table Kinship | mark: Str | color: Color {
-  unrelated       | "○"       | :numbered(108)
+  unrelated       | "○"       | :numbered(145)
   descendant      | "●"       | gold
   carrier         | "◆"       | pink
 }

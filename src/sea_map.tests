@@ -78,11 +78,11 @@ fn mark_for(someone: Person, founder: Founder) -> Char {
   if someone.ancestors[founder] { '●' } else { '○' }
 }
 
-// Gold, pink and a dull green are written as numbers, so that a slip in the palette shows too.
+// Gold, pink and light gray are written as numbers, so that a slip in the palette shows too.
 table color_for(mark: Char) -> Color {
   '●'  => :numbered(220)
   '◆'  => :numbered(205)
-  else => :numbered(108)
+  else => :numbered(145)
 }
 
 // Follows a founder who has the most descendants, so that the map has all kinds of people.
