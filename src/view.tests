@@ -318,3 +318,16 @@ test "whatever colors the terminal has, nothing is drawn in the color of its bac
   expect kinds.size == news.Announcement.all.size
   expect "○●◆«»╳•×♦☼■█╭".char_list().all(mark => marks.has(mark))
 }
+
+test "once the first generation is under way, the banner no longer asks for Space" {
+  var visit = Visit.new()
+  expect visit.text().contains("press Space")
+  if each(true, false) { visit.press(" ") } else { visit.wait(30s) }
+  expect visit.exhibit.is_running and not visit.text().contains("press Space")
+}
+
+test "in a window that's too small, q quits straight after ?" {
+  var visit = Visit.new((60, 20))
+  visit.press("?q")
+  expect visit.session.has_quit()
+}
