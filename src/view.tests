@@ -331,3 +331,48 @@ test "in a window that's too small, q quits straight after ?" {
   visit.press("?q")
   expect visit.session.has_quit()
 }
+
+type Step = space | next | restart | explain | sea(islands.Crossing) | wait | resize
+
+// Tries each key that the screen asks for, on a copy of the visit.
+fn Visit.follow_instructions(edit self) {
+  text = @text()
+  for (words, plays) in [("press Space", true), ("Space play", true), ("Space pause", false)] {
+    if not text.contains(words) { continue }
+    expect @after(" ").exhibit.is_running == plays
+  }
+
+  for crossing in 0..islands.crossing_count {
+    if not text.contains("Press {crossing + 1} to open it") { continue }
+    expect @after("{crossing + 1}").exhibit.world.seas[crossing]
+  }
+
+  if text.contains("q quit") or text.contains("q to quit") { expect @after("q").session.has_quit() }
+}
+
+fn Visit.after(self, keys: Str) -> Visit {
+  var visit = copy self
+  visit.press(keys)
+  visit
+}
+
+test "whatever came before, a key that the screen asks for does what it says" (steps: [Step; 10]) {
+  var visit = Visit.new(), is_small = false
+  for step in steps {
+    match step {
+      :space => visit.press(" ")
+      :next => visit.press("n")
+      :restart => visit.press("r")
+      :explain => visit.press("?")
+      :sea(crossing) => visit.press("{crossing + 1}")
+      :wait => visit.wait(200ms)
+      :resize => {
+        is_small = not is_small
+        visit.session.resize(if is_small { (60, 20) } else { (80, 24) })
+      }
+    }
+
+    // The explanation asks for any key, and has its own test.
+    if not visit.text().contains("Press any key") { visit.follow_instructions() }
+  }
+}
