@@ -28,7 +28,7 @@ pub fn announcement(world: World, founder: Founder) -> Announcement {
 // The two lines of the banner.
 pub data Banner { kind: Announcement, headline: Text, detail: Text }
 
-pub fn banner(world: World, founder: Founder) -> Banner {
+pub fn banner(world: World, founder: Founder, is_running: Bool) -> Banner {
   claim result.kind == announcement(world, founder)
 
   kind = announcement(world, founder)
@@ -38,7 +38,11 @@ pub fn banner(world: World, founder: Founder) -> Banner {
   (headline, detail): (Text, Text) = match kind {
     :just_founded => (
       "Will {name} become everybody's ancestor?",
-      "Choose a founder with the arrow keys, and press Space to find out.",
+      if is_running {
+        "The founders are pairing off. Choose another with the arrow keys at any time."
+      } else {
+        "Choose a founder with the arrow keys, and press Space to find out."
+      },
     )
     :spreading => ("Following {name}", progress(world, founder))
     :ended => (

@@ -10,7 +10,7 @@ test "the words of every banner are true of the people alive, and fit the screen
   for _ in 0..45 {
     people = world.living.people
     for founder in 0..population {
-      shown = banner(world, founder)
+      shown = banner(world, founder, is_running: founder % 2 == 0)
       kinds.add(shown.kind)
       is_universal = people.all(someone => someone.descends_from(founder))
       has_genes = people.any(someone => someone.carries(founder))
@@ -35,7 +35,7 @@ test "a ghost's banner dates both its spread and the loss of its genes" {
   history = world.lines[founder].history
   reached = history.find_where(tally => tally.descendants == population) else panic("never")
   lost = history.find_where(tally => tally.carriers == 0) else panic("never")
-  expect banner(world, founder).detail
+  expect banner(world, founder, is_running: true).detail
     == "Reached everyone in generation {reached}. The last piece was lost in generation {lost}."
 }
 
@@ -75,7 +75,7 @@ test "the banner names the closed sea that holds a family back" {
   world = after(30, closed: [1])
   for founder in 0..population {
     if world.lines[founder].fate != :ended {
-      expect banner(world, founder).detail.ends_with("Press 2 to open it.")
+      expect banner(world, founder, is_running: true).detail.ends_with("Press 2 to open it.")
     }
   }
 }
@@ -104,8 +104,12 @@ fn Sighting.of(world: World, founder: Founder) -> Sighting {
 }
 
 // A plain model of the banner's second line. `past` has a sighting for each generation so far.
-fn detail_from(past: [Sighting], seas: Seas) -> Text {
+fn detail_from(past: [Sighting], seas: Seas, is_running: Bool) -> Text {
   now = past[past.size - 1]
+  if past.size == 1 and is_running {
+    return "The founders are pairing off. Choose another with the arrow keys at any time."
+  }
+
   if past.size == 1 {
     return "Choose a founder with the arrow keys, and press Space to find out."
   }
@@ -168,9 +172,11 @@ fn compare_with_models(seed: u64, steps: [Crossing?]) -> Set<Text> {
     if step is some(crossing) { world.toggle(crossing) }
     for founder in 0..population {
       pasts[founder].push(Sighting.of(world, founder))
-      detail = banner(world, founder).detail
-      expect detail == detail_from(pasts[founder], world.seas)
-      said.add(detail)
+      for is_running in [false, true] {
+        detail = banner(world, founder, is_running).detail
+        expect detail == detail_from(pasts[founder], world.seas, is_running)
+        said.add(detail)
+      }
     }
 
     expect bulletin(world) == bulletin_from(pasts)

@@ -22,13 +22,14 @@ const years_per_generation = 25
 // This runs again after every key or timer, so change the state only inside a handler.
 pub fn show(edit exhibit: App) {
   if ui.every("tick", app.tick) { exhibit.on_tick() }
-  handle_keys(edit exhibit)
 
   ui.with_size((columns, rows) => {
-    if columns < min_columns or rows < min_rows {
+    is_too_small = columns < min_columns or rows < min_rows
+    handle_keys(edit exhibit, is_too_small)
+    if is_too_small {
       ui.text("Please make the window at least {min_columns} by {min_rows}, or press q to quit.")
 
-      // The explanation can't be seen here, so it mustn't stop time or swallow that q.
+      // The explanation can't be seen here, so it mustn't stop time.
       if exhibit.is_explaining and ui.after("close", app.tick) { exhibit.is_explaining = false }
     } else {
       ui.column(height: :fill, style: ink(palette.white), () => screen(exhibit, rows))
@@ -37,13 +38,13 @@ pub fn show(edit exhibit: App) {
   })
 }
 
-fn handle_keys(edit exhibit: App) {
+fn handle_keys(edit exhibit: App, is_too_small: Bool) {
   ui.intercept_keys(event => {
     exhibit.on_any_key()
     was_explaining = replace(edit exhibit.is_explaining, false)
 
-    // The key that closes the page does nothing else, but Ctrl-C and the like still work.
-    was_explaining and event is :key(_, :plain)
+    // The key that closes a page in view does nothing else, but Ctrl-C and the like still work.
+    was_explaining and not is_too_small and event is :key(_, :plain)
   })
 
   if ui.is_pressed(:left) { exhibit.chosen = roll.neighbor(exhibit.chosen, :left) }
@@ -71,7 +72,7 @@ fn screen(exhibit: App, rows: Size) {
   ui.canvas((edit frame) => sea_map.draw(edit frame, exhibit))
   ui.canvas(height: :fixed(1), (edit frame) => sea_map.draw_labels(edit frame, exhibit.world.seas))
   ui.canvas(height: :fixed(roll.rows + 1), (edit frame) => roll.draw(edit frame, exhibit))
-  banner(news.banner(exhibit.world, exhibit.chosen))
+  banner(news.banner(exhibit.world, exhibit.chosen, exhibit.is_running))
   ui.label("")
   details(exhibit, panel.rows * if rows >= roomy_rows { 2 } else { 1 })
   ui.label(news.bulletin(exhibit.world), style: ink(palette.sky), align: :center)

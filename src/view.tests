@@ -211,7 +211,7 @@ test "every part of the screen is about the chosen founder and the living genera
 
     expect lines[rows - 2].trim() == news.bulletin(world)
 
-    told = news.banner(world, founder)
+    told = news.banner(world, founder, exhibit.is_running)
     kinds.add(told.kind)
     expect lines[panel_top - 3].trim() == told.headline
       and lines[panel_top - 2].trim() == told.detail
@@ -375,4 +375,10 @@ test "whatever came before, a key that the screen asks for does what it says" (s
     // The explanation asks for any key, and has its own test.
     if not visit.text().contains("Press any key") { visit.follow_instructions() }
   }
+}
+
+test "q quits in a window of no size, as a serial line may report" {
+  var visit = Visit.new((each(0, 1, 80), each(0, 1, 24)))
+  visit.press("q")
+  expect visit.session.has_quit()
 }
