@@ -48,6 +48,10 @@ test "the panel shows the tally, and lost pieces never come back" {
 
 expect share(48, 1440) == "48 of 1,440 people so far (3.3%)"
 
+test "the count of those who have sailed still fits after 9,000 generations" {
+  expect value_column + share(35_913, 1_080_000).char_count() < columns
+}
+
 // A row of chromosomes, given whether each position is lit above and below. A gap parts the pairs.
 fn chromosome_row(title: Str, is_lit: fn(Int, genome.Side) -> Bool) -> Text {
   var row = "  {title}".pad_end(14)
