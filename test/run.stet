@@ -7,9 +7,34 @@ import extra/tui
 
 // Plays the program's output on `screen`, which is a terminal emulator, until that shows `text`.
 fn wait_for(terminal: net.Conn, edit screen: tui.Pane, text: Str) {
-  while not screen.frame(0).text().contains(text) {
+  while screen.is_updating() or not screen.frame(0).text().contains(text) {
     output = tasks.limit_waits(10s, () => terminal.next()) catch _ { none }
     _ = screen.push(output else panic("it didn't show {text}, but {screen.frame(0).text()}"))
+  }
+}
+
+// Steps from one generation to another, a hundred at a time.
+fn step(terminal: net.Conn, edit screen: tui.Pane, from: Int, to: Int) {
+  for number in from..to by 100 {
+    terminal.add("n".repeat(100).bytes)
+    wait_for(terminal, edit screen, "Generation {number + 100} ")
+  }
+}
+
+// After eight hours without a restart, every number is long. A sea that's closed for most of that
+// time makes the banner's dates long too.
+fn check_that_a_long_day_fits(terminal: net.Conn, edit screen: tui.Pane) {
+  terminal.add("r2".bytes)
+  step(terminal, edit screen, 0, 10_000)
+  terminal.add("2".bytes)
+  step(terminal, edit screen, 10_000, 12_000)
+
+  // Down and Right in turn reach every founder. The n shows when each has been drawn.
+  for turn in 1..=120 {
+    terminal.add(if turn % 2 == 0 { "\x1b[Cn".bytes } else { "\x1b[Bn".bytes })
+    wait_for(terminal, edit screen, "Generation {12_000 + turn} ")
+    text = screen.frame(0).text()
+    if text.contains("…") or not text.contains("%) ") { panic("something is cut off: {text}") }
   }
 }
 
@@ -35,12 +60,10 @@ fn main() {
   wait_for(terminal, edit screen, "2 closed")
   terminal.add("r".bytes)
   wait_for(terminal, edit screen, "Generation 0")
-  for hundreds in 1..=30 {
-    terminal.add("n".repeat(100).bytes)
-    wait_for(terminal, edit screen, "Generation {hundreds * 100} ")
-  }
-
+  step(terminal, edit screen, 0, 3000)
   wait_for(terminal, edit screen, "Everyone now has the very same ancestors")
+
+  check_that_a_long_day_fits(terminal, edit screen)
   terminal.add("q".bytes)
 
   // Read to the end, since it can't end while the terminal's buffer is full.
