@@ -57,7 +57,7 @@ pub fn banner(world: World, founder: Founder, is_running: Bool) -> Banner {
       lost_in = family.genes_lost_in else panic("the loss is dated when the last carrier goes")
       (
         "{name} is everybody's ancestor, yet nobody carries their genes!",
-        "{reached} The last piece was lost in generation {lost_in}.",
+        "{reached} Last piece lost in generation {lost_in}.",
       )
     }
   }

@@ -36,7 +36,7 @@ test "a ghost's banner dates both its spread and the loss of its genes" {
   reached = history.find_where(tally => tally.descendants == population) else panic("never")
   lost = history.find_where(tally => tally.carriers == 0) else panic("never")
   expect banner(world, founder, is_running: true).detail
-    == "Reached everyone in generation {reached}. The last piece was lost in generation {lost}."
+    == "Reached everyone in generation {reached}. Last piece lost in generation {lost}."
 }
 
 test "the bulletin tells of a line in the generation that it ends or reaches everyone" {
@@ -120,7 +120,7 @@ fn detail_from(past: [Sighting], seas: Seas, is_running: Bool) -> Text {
 
   if past.find_where(seen => seen.descendants == 120) is some(reached) {
     genes = match past.find_where(seen => seen.carriers == 0) {
-      some(lost) => "The last piece was lost in generation {lost}."
+      some(lost) => "Last piece lost in generation {lost}."
       none if now.carriers == 1 => "Their genes live on in 1 person."
       none => "Their genes live on in {now.carriers} people."
     }
@@ -194,7 +194,7 @@ test "every number and date in the news is what looking at the people shows" {
   }
 
   // These histories have to reach the rarer wordings, or they'd go unchecked.
-  for words in ["in 1 person", "on 1 island", "every island", "are gone", "piece was lost"] {
+  for words in ["in 1 person", "on 1 island", "every island", "are gone", "piece lost"] {
     expect said.any(text => text.contains(words))
   }
 

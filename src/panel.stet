@@ -118,7 +118,7 @@ pub fn draw(edit frame: Frame, world: World, founder: Founder) {
 fn share(travelers: Int, adults: Int) -> Text {
   if travelers == 0 { return "nobody yet" }
   percent = (100.0 * F64(travelers) / F64(adults)).to_fixed(1)
-  "{travelers.with_commas()} of {adults.with_commas()} people so far ({percent}%)"
+  "{travelers.with_commas()} of {adults.with_commas()} so far ({percent}%)"
 }
 
 // The bar is empty only for nobody, and full only for everybody.

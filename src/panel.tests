@@ -46,7 +46,7 @@ test "the panel shows the tally, and lost pieces never come back" {
   }
 }
 
-expect share(48, 1440) == "48 of 1,440 people so far (3.3%)"
+expect share(48, 1440) == "48 of 1,440 so far (3.3%)"
 
 test "the count of those who have sailed still fits after 9,000 generations" {
   expect value_column + share(35_913, 1_080_000).char_count() < columns
@@ -125,7 +125,7 @@ test "those who have sailed are counted among the generations that have passed" 
     world.advance()
   }
 
-  expect drawn(world, 0).lines()[4].starts_with("» Have sailed {sailed} of 1,200 people so far")
+  expect drawn(world, 0).lines()[4].starts_with("» Have sailed {sailed} of 1,200 so far")
 }
 
 test "with twice the rows, the panel is the same but double-spaced" {
