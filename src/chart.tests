@@ -33,3 +33,20 @@ test "carriers are drawn in pink, in front of the descendants in gold" {
     ('█', ink(palette.pink, palette.gold)),
   ]
 }
+
+// The chart on a screen of 80 by 24.
+fn smallest(history: [Tally]) -> Text {
+  var frame = Frame.new((25, 5))
+  draw(edit frame, history, history.size - 1)
+  frame.text()
+}
+
+test "a line that reaches everyone in generation 19 reaches the top then" {
+  var history = List.filled(19, Tally { descendants: 60, carriers: 0 })
+  history.push(Tally { descendants: 120, carriers: 0 })
+  expect smallest(history).lines()[0].contains("█")
+}
+
+test "a line that misses three people doesn't reach the top" {
+  expect not smallest([Tally { descendants: 117, carriers: 0 }]).lines()[0].contains("█")
+}
