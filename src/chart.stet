@@ -31,7 +31,15 @@ pub fn draw(edit frame: Frame, history: [Tally], number: Size) {
 }
 
 // In eighths of a row. It rounds up, so that one person can be seen.
-fn height(count: Size, rows: Int) -> Int { (8 * rows * count).ceil_div(population) }
+fn height(count: Size, rows: Int) -> Int {
+  require count <= population and rows > 0
+
+  // A column is empty only for nobody, and full only for everybody.
+  claim 0 <= result <= 8 * rows
+  claim (result == 0) == (count == 0) and (result == 8 * rows) == (count == population)
+
+  (8 * rows * count).ceil_div(population)
+}
 
 // Takes how far each color rises above the cell's floor. A cell can show only two colors, so if
 // both end inside it, it shows the one that has more of it.

@@ -1,4 +1,5 @@
 import ./cells { Cells }
+import ./line
 
 fn drawn(history: [Tally], number: Size) -> List<Text> {
   var frame = Frame.new((31, 3))
@@ -49,4 +50,19 @@ test "a line that reaches everyone in generation 19 reaches the top then" {
 
 test "a line that misses three people doesn't reach the top" {
   expect not smallest([Tally { descendants: 117, carriers: 0 }]).lines()[0].contains("█")
+}
+
+type Number = Int where 0 <= it < line.max_history
+
+test "the living generation is drawn, and nothing after it, whatever the width" (number: Number) {
+  columns = each(25, 26, 30, 31, 45, 100, 101, 185)
+  var history = List.filled(number, Tally { descendants: 1, carriers: 0 })
+  history.push(Tally { descendants: 120, carriers: 0 })
+  var frame = Frame.new((columns, 2))
+  draw(edit frame, history, number)
+  shown = frame.text().lines()[0].trim_end()
+  expect shown.ends_with("█") and shown.replace("█", "").replace("▁", "").is_empty()
+
+  // It starts within a column of where the axis has it.
+  expect (shown.count("▁") - number * (columns - 1) / max(number, 30)).abs() <= 1
 }
