@@ -12,10 +12,18 @@ const eighths: [Str; 9] = [" ", "▁", "▂", "▃", "▄", "▅", "▆", "▇",
 // `history` ends with generation `number`. The last row of the frame is the axis.
 pub fn draw(edit frame: Frame, history: [Tally], number: Size) {
   rows = frame.rows - 1
-  span = max(history.size - 1, first_span)
+  living = history.size - 1
+  span = max(living, first_span)
+  steps = max(frame.columns - 1, 1)
   for column in 0..frame.columns {
-    at = column * span / max(frame.columns - 1, 1)
-    tally = if at < history.size { history[at] } else { Tally { descendants: 0, carriers: 0 } }
+    // A narrow chart skips some generations, but a column that would skip the living one shows it.
+    (previous, at) = ((column - 1) * span / steps, column * span / steps)
+    tally = if at <= living or previous < living {
+      history[min(at, living)]
+    } else {
+      Tally { descendants: 0, carriers: 0 }
+    }
+
     for row in 0..rows {
       below = 8 * (rows - 1 - row)
       (mark, style) =
@@ -30,7 +38,7 @@ pub fn draw(edit frame: Frame, history: [Tally], number: Size) {
   frame.put(frame.columns - last.size, rows, last, ink(palette.gray))
 }
 
-// In eighths of a row. It rounds up, so that one person can be seen.
+// In eighths of a row. It rounds up, so that one person can be seen, but never to the top.
 fn height(count: Size, rows: Int) -> Int {
   require count <= population and rows > 0
 
@@ -38,7 +46,8 @@ fn height(count: Size, rows: Int) -> Int {
   claim 0 <= result <= 8 * rows
   claim (result == 0) == (count == 0) and (result == 8 * rows) == (count == population)
 
-  (8 * rows * count).ceil_div(population)
+  if count == population { return 8 * rows }
+  min((8 * rows * count).ceil_div(population), 8 * rows - 1)
 }
 
 // Takes how far each color rises above the cell's floor. A cell can show only two colors, so if
