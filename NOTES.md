@@ -2,7 +2,16 @@
 
 ## Open questions
 - Should a visitor be able to quit? SPEC.md doesn't say. For now q quits, so an exhibit should leave
-  that key off its panel, or start the program again when it ends.
+  that key off its panel, or start the program again when it ends. Ctrl-C ends it too, and Ctrl-Z
+  suspends it, which hands a visitor the shell that started it. All three could be turned off.
+- Is the chart's rounding of colors acceptable? A cell can show only two colors, so where the gold
+  and the pink end in the same cell, all of it takes the color that has more. At 80 by 24 that's any
+  family of up to 26. It can show twice the true carriers, or none, so for about two in five of the
+  lines that last, the genes seem to vanish and come back. The bars beside it are right. It could
+  instead keep the pink exact and round the gold, or give such a cell a third color.
+- Should a history that was paused, stepped with n or left under the explanation play again after 30
+  seconds with no key? For now it doesn't, so as not to interrupt somebody who's reading, and an
+  abandoned exhibit can stand still for three and a half minutes.
 
 ## Rules that must always hold
 1. Every piece of a child's chromosome comes from exactly one parent, at the same position.
@@ -12,7 +21,9 @@
 5. Neither announcement is missed or late.
 6. Nobody crosses a sea that's closed.
 7. A person's ancestors are exactly those of their two parents.
-8. Every mark, number and date on the screen is true of the person or the founder that it's about.
+8. Every mark, number and date on the screen is true of the person or the founder that it's about,
+   apart from the chart's rounding.
+9. A key that the screen asks for does what the screen says.
 
 ## Other rules that a visitor would notice
 - Generations don't overlap, and each has 24 people on each island. One counts as 25 years.
@@ -22,14 +33,15 @@
 - Everyone has two pairs of chromosomes, of 21 and 15 pieces, and there are no mutations. Half of
   the chromosomes that are passed on have one crossover.
 - In each generation, there's an even chance that one person sails each way over each open crossing.
-  They move for good, before they pair off.
+  They move for good, before they pair off. Somebody who's picked to sail both ways goes west, so
+  boats to the east are very slightly rarer.
 - What counts is whether a crossing is open as the generation ends. Closing it turns its boats back.
 - The founders have the same names in every history, and a new history chooses one at random.
 - Travelers are shown at home for the first half second of a generation, and then in their boats.
 - If several people tie for "Top carrier", any one of them is shown.
-- The chart goes back 100 generations at most from the living one.
-- Unattended, it begins only a history in which no time has passed. One that was paused, or stepped
-  with n, waits until the exhibit starts over. It leaves a line three generations after it ended.
+- The chart goes back 100 generations at most from the living one. A narrow one skips some, but
+  never the living one. With NO_COLOR, its carriers show only as a notch in the descendants.
+- Unattended, it leaves a line three generations after it ended.
 - Time stands still while the explanation is open, and the key that closes it does nothing else.
 - In a window that's too small, a message replaces the display, the explanation closes, and time
   goes on.

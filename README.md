@@ -4,11 +4,12 @@ A museum toy for the terminal. On a chain of five islands, 120 people pair off, 
 now and then sail next door, one generation every 2.5 seconds. Choose a founder, and watch two
 colors spread: gold ● for descendants, and pink ◆ for those descendants who still carry a piece of
 the founder's chromosomes. The display announces when a line ends or reaches everyone alive. About
-four founders in five become everybody's ancestor, and nearly a third of those leave no genes.
+four founders in five become everybody's ancestor. By generation 40 a third of those have left no
+genes, and the share goes on growing.
 
     stet build
     tmp/main             # a new history each time
-    tmp/main --seed 5    # the same history for the same keys
+    tmp/main --seed 5    # the same history for the same keys at the same moments
 
 It needs a UTF-8 terminal of at least 80 by 24, and looks best with 256 colors.
 
@@ -22,8 +23,9 @@ It needs a UTF-8 terminal of at least 80 by 24, and looks best with 256 colors.
 | ? or h | Explain the display |
 | q | Quit |
 
-With no key for 30 seconds, it begins by itself, and moves on from a founder whose line has ended.
-With no key for 3 minutes, it starts over, even if it was paused.
+With no key for 30 seconds, a history that hasn't begun begins by itself, and one that's playing
+moves on from a founder whose line has ended. Neither happens while the explanation is open. With no
+key for 3 minutes, it starts over, even if it was paused.
 
 ## What's proved
 Of the population:
@@ -54,6 +56,8 @@ Of what a visitor is told:
 - The lights for "Genes left" are exactly the founder's pieces that somebody has. The top carrier
   has at least as many as anybody, and the lights for a person are exactly their pieces of that
   founder.
+- The length of a bar, and the height of a column of the chart, is nothing only for nobody, and full
+  only for everybody.
 - Until the exhibit starts over, a tick of the clock passes one generation at most, and none while
   the explanation is open. Until it's unattended, a tick never changes the founder or the pause.
 
@@ -66,6 +70,10 @@ colors, is only tested:
   model that looks at each person in each generation.
 - The chart, where boats are at sea, the count of those who have sailed and the explanation have
   tests of their own.
+- Nothing is drawn in its background's color, with 16 colors or with 256, and a key that the screen
+  asks for does what it says.
+- A whole day's numbers fit at 80 by 24. That script is too slow for the gate, so after `stet build`,
+  run `PROGRAM=$PWD/tmp/main stet run slow/long_day.stet`.
 
 So are the keys, the timing, --seed, the rest of playing unattended, that shuffling, pairing, births
 and sailing are fair, that an open sea is really crossed, and that nobody has two partners. One test
