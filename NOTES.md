@@ -1,17 +1,11 @@
 # Notes
 
 ## Open questions
-- Should a visitor be able to quit? SPEC.md doesn't say. For now q quits, so an exhibit should leave
-  that key off its panel, or start the program again when it ends. Ctrl-C ends it too, and Ctrl-Z
-  suspends it, which hands a visitor the shell that started it. All three could be turned off.
 - Is the chart's rounding of colors acceptable? A cell can show only two colors, so where the gold
   and the pink end in the same cell, all of it takes the color that has more. At 80 by 24 that's any
   family of up to 26. It can show twice the true carriers, or none, so for about two in five of the
   lines that last, the genes seem to vanish and come back. The bars beside it are right. It could
   instead keep the pink exact and round the gold, or give such a cell a third color.
-- Should a history that was paused, stepped with n or left under the explanation play again after 30
-  seconds with no key? For now it doesn't, so as not to interrupt somebody who's reading, and an
-  abandoned exhibit can stand still for three and a half minutes.
 
 ## Rules that must always hold
 1. Every piece of a child's chromosome comes from exactly one parent, at the same position.
@@ -24,6 +18,8 @@
 8. Every mark, number and date on the screen is true of the person or the founder that it's about,
    apart from the chart's rounding.
 9. A key that the screen asks for does what the screen says.
+10. Time never stands still for more than a minute after the last key.
+11. With `--exhibit`, no key ends or suspends the program.
 
 ## Other rules that a visitor would notice
 - Generations don't overlap, and each has 24 people on each island. One counts as 25 years.
@@ -42,6 +38,9 @@
 - The chart goes back 100 generations at most from the living one. A narrow one skips some, but
   never the living one. With NO_COLOR, its carriers show only as a notch in the descendants.
 - Unattended, it leaves a line three generations after it ended.
-- Time stands still while the explanation is open, and the key that closes it does nothing else.
+- Time stands still while the explanation is open, for a minute at most, and the key that closes it
+  does nothing else.
+- With `--exhibit`, q, Ctrl-C and Ctrl-Z are like any other key that has no job: they close the
+  explanation, and count as a visitor's key for the waits. Nothing on the screen offers q.
 - In a window that's too small, a message replaces the display, the explanation closes, and time
   goes on.
