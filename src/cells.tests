@@ -1,5 +1,5 @@
 // Reads a frame back a cell at a time, so that tests can see where things are, and in what colors.
-import extra/tui { Frame, Style }
+import extra/tui { Color, Frame, Style }
 
 pub data Cell { mark: Char = ' ', style: Style = Style {} }
 
@@ -39,4 +39,17 @@ pub fn Cells.with_marks(self, marks: Str) -> List<Found> {
 
   found.sort_by_int(one => one.column)
   found
+}
+
+// How many eighths of a row have this color, in one column of a chart that takes up these rows.
+pub fn Cells.eighths_of(self, color: Color, column: Int, top: Int, bottom: Int) -> Int {
+  var total = 0
+  for row in top..bottom {
+    cell = @at(column, row)
+    filled = " ▁▂▃▄▅▆▇█".char_list().find(cell.mark) else panic("{cell.mark} isn't part of a chart")
+    if cell.style.color == color { total += filled }
+    if cell.style.background == color { total += 8 - filled }
+  }
+
+  total
 }

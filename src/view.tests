@@ -10,8 +10,8 @@ const down = "\x1b[B"
 
 type Visit { exhibit: App, session: ui.Session }
 
-fn Visit.new(size: (Int, Int) = (80, 24)) -> Visit {
-  var visit = Visit { exhibit: App.new(1), session: ui.Session.new(size) }
+fn Visit.new(size: (Int, Int) = (80, 24), seed: u64 = 1) -> Visit {
+  var visit = Visit { exhibit: App.new(seed), session: ui.Session.new(size) }
   _ = visit.frame()
   visit
 }
@@ -381,4 +381,44 @@ test "q quits in a window of no size, as a serial line may report" {
   var visit = Visit.new((each(0, 1, 80), each(0, 1, 24)))
   visit.press("q")
   expect visit.session.has_quit()
+}
+
+// The eighths of a row that are pink, and those that are gold, in the newest column at 80 by 24.
+fn Visit.newest_column(edit self) -> (Int, Int) {
+  screen = Cells.of(@frame())
+  in_color = List.filled_by(
+    25,
+    at => (
+      screen.eighths_of(palette.pink, 54 + at, 17, 21),
+      screen.eighths_of(palette.gold, 54 + at, 17, 21),
+    ),
+  )
+  in_color.last_where(column => column != (0, 0)) else panic("the chart is empty")
+}
+
+fn Visit.has_bars(edit self, descendants: Int, carriers: Int) -> Bool {
+  lines = @text().lines().map(row => Text(row))
+  lines[17].contains(" {descendants} of 120") and lines[18].contains(" {carriers} of 120")
+}
+
+test "the chart doesn't lose the genes of a small family, and find them again" {
+  var visit = Visit.new(seed: 5)
+  visit.press("nnnn")
+  expect visit.has_bars(16, 9) and visit.newest_column().0 == 3
+  visit.press("n")
+  expect visit.has_bars(24, 8) and visit.newest_column().0 == 3
+  visit.press("n")
+  expect visit.newest_column().0 == 2
+}
+
+test "the chart doesn't double the carriers of a small family" {
+  var visit = Visit.new(seed: 9)
+  visit.press("nnnn")
+  expect visit.has_bars(21, 8) and visit.newest_column().0 == 3
+}
+
+test "a small family with no carriers is all gold on the chart" {
+  var visit = Visit.new(seed: 5)
+  visit.press("1234" + "n".repeat(60))
+  expect visit.has_bars(24, 0) and visit.newest_column() == (0, 7)
 }
