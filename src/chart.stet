@@ -1,5 +1,5 @@
 // A chart of a founder's descendants over the generations, with the carriers in front of them.
-import extra/tui { Frame, Style }
+import extra/tui { Color, Frame, Style }
 import ./islands { population }
 import ./line { Tally }
 import ./palette { ink }
@@ -50,9 +50,23 @@ fn height(count: Size, rows: Int) -> Int {
   min((8 * rows * count).ceil_div(population), 8 * rows - 1)
 }
 
+// Whether just this many eighths of a cell have the color. Its mark fills it from the floor.
+spec fn has_eighths(drawn: (Str, Style), color: Color, count: Int) -> Bool {
+  (mark, style) = drawn
+  any filled in 0..=8 {
+    mark == eighths[filled]
+      and count
+        == (if style.color == color { filled } else { 0 })
+          + (if style.background == color { 8 - filled } else { 0 })
+  }
+}
+
 // Takes how far each color rises above the cell's floor. A cell can show only two colors, so if
 // both end inside it, it shows the one that has more of it.
 fn cell(gold: Int, pink: Int) -> (Str, Style) {
+  // Whatever the gold does, the pink is exact.
+  claim has_eighths(result, palette.pink, pink.clamp(0, 8))
+
   if gold >= 8 and pink > 0 {
     return (eighths[min(pink, 8)], ink(palette.pink, palette.gold))
   }

@@ -66,3 +66,46 @@ test "the living generation is drawn, and nothing after it, whatever the width" 
   // It starts within a column of where the axis has it.
   expect (shown.count("▁") - number * (columns - 1) / max(number, 30)).abs() <= 1
 }
+
+// The fewest eighths that are at least this share of the chart, and short of the top unless it's
+// all.
+fn rounded(count: Int, rows: Int) -> Int {
+  if count == 120 { return 8 * rows }
+  var top = 0
+  while top * 120 < count * 8 * rows and top < 8 * rows - 1 { top += 1 }
+  top
+}
+
+// Tries every height for the top of the gold, and takes the nearest, or the lower of two.
+fn nearest_gold(tally: Tally, rows: Int) -> Int {
+  (wanted, pink) = (rounded(tally.descendants, rows), rounded(tally.carriers, rows))
+  var best = pink
+  for top in pink + 1..=8 * rows {
+    needs_three_colors = pink % 8 != 0 and top / 8 == pink / 8
+    is_wrongly_full = top == 8 * rows and tally.descendants < 120
+    if needs_three_colors or is_wrongly_full { continue }
+    if (top - wanted).abs() < (best - wanted).abs() { best = top }
+  }
+
+  best
+}
+
+// A chart has 4 rows or 9, depending on the window.
+test "in any family, the pink is exact, and the gold is as near as its cell allows" {
+  rows = each(4, 9)
+  for descendants in 0..=120 {
+    history = List.filled_by(descendants + 1, carriers => Tally { descendants, carriers })
+    var frame = Frame.new((max(history.size, 31), rows + 1))
+    draw(edit frame, history, descendants)
+    cells = Cells.of(frame)
+    for column, tally in history {
+      pink = cells.eighths_of(palette.pink, column, 0, rows)
+      top = pink + cells.eighths_of(palette.gold, column, 0, rows)
+      expect (tally, pink) == (tally, rounded(tally.carriers, rows))
+      expect (tally, top) == (tally, nearest_gold(tally, rows))
+      expect top + cells.eighths_of(palette.slate, column, 0, rows) == 8 * rows
+      expect (pink > 0) == (tally.carriers > 0)
+      expect (top == 0) == (descendants == 0) and (top == 8 * rows) == (descendants == 120)
+    }
+  }
+}
