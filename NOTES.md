@@ -1,12 +1,5 @@
 # Notes
 
-## Open questions
-- Is the chart's rounding of colors acceptable? A cell can show only two colors, so where the gold
-  and the pink end in the same cell, all of it takes the color that has more. At 80 by 24 that's any
-  family of up to 26. It can show twice the true carriers, or none, so for about two in five of the
-  lines that last, the genes seem to vanish and come back. The bars beside it are right. It could
-  instead keep the pink exact and round the gold, or give such a cell a third color.
-
 ## Rules that must always hold
 1. Every piece of a child's chromosome comes from exactly one parent, at the same position.
 2. Nobody carries a founder's genes without being a descendant.
@@ -16,10 +9,12 @@
 6. Nobody crosses a sea that's closed.
 7. A person's ancestors are exactly those of their two parents.
 8. Every mark, number and date on the screen is true of the person or the founder that it's about,
-   apart from the chart's rounding.
+   apart from the chart's rounding to eighths of a row, and its gold giving way where it ends in the
+   same cell as the pink.
 9. A key that the screen asks for does what the screen says.
 10. Time never stands still for more than a minute after the last key.
 11. With `--exhibit`, no key ends or suspends the program.
+12. The chart shows pink for a generation exactly when somebody in it carried the founder's genes.
 
 ## Other rules that a visitor would notice
 - Generations don't overlap, and each has 24 people on each island. One counts as 25 years.
@@ -36,7 +31,9 @@
 - Travelers are shown at home for the first half second of a generation, and then in their boats.
 - If several people tie for "Top carrier", any one of them is shown.
 - The chart goes back 100 generations at most from the living one. A narrow one skips some, but
-  never the living one. With NO_COLOR, its carriers show only as a notch in the descendants.
+  never the living one. With NO_COLOR, a cell that has any pink shows only the pink's height.
+- Where the chart's gold gives way, it's rounded to eighths first, and goes down if the two heights
+  are equally near.
 - Unattended, it leaves a line three generations after it ended.
 - Time stands still while the explanation is open, for a minute at most, and the key that closes it
   does nothing else.

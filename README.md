@@ -13,6 +13,12 @@ genes, and the share goes on growing.
 
 It needs a UTF-8 terminal of at least 80 by 24, and looks best with 256 colors.
 
+The chart has the same two colors over the generations, each rounded up to an eighth of a row, and a
+column is full only for everybody. The pink is always exact to that eighth. But a cell can show only
+two colors, so where the gold would end in the same cell as the pink, it's drawn to the top of the
+pink or of the cell, whichever is nearer. That's up to three eighths off. In the top row it always
+goes down, by up to six. The bars beside the chart have the true counts.
+
 | Key | What it does |
 |-|-|
 | Arrows | Choose a founder from the roll below the islands, at any time |
@@ -58,6 +64,8 @@ Of what a visitor is told:
   founder.
 - The length of a bar, and the height of a column of the chart, is nothing only for nobody, and full
   only for everybody.
+- Given a column's two heights, each cell has exactly its share of the pink. The gold is drawn to the
+  nearest height that the cells can show without emptying or filling the column.
 - Until the exhibit starts over, a tick of the clock passes one generation at most, and none while
   the explanation is open. Until it's unattended, a tick never changes the founder or the pause.
 
@@ -68,8 +76,10 @@ colors, is only tested:
   alive. Another test checks that each part of the screen is about the chosen founder.
 - The banner's numbers and dates, and the line of news, are compared word for word with a plain
   model that looks at each person in each generation.
-- The chart, where boats are at sea, the count of those who have sailed and the explanation have
-  tests of their own.
+- The chart's column is read back for every possible count of descendants and carriers, at both of
+  its heights. That covers the rounding to eighths, and putting the cells together.
+- Which generation each column shows, where boats are at sea, the count of those who have sailed and
+  the explanation have tests of their own.
 - Nothing is drawn in its background's color, with 16 colors or with 256, and a key that the screen
   asks for does what it says.
 - A whole day's numbers fit at 80 by 24. That script is too slow for the gate, so after `stet build`,

@@ -24,10 +24,11 @@ pub fn draw(edit frame: Frame, history: [Tally], number: Size) {
       Tally { descendants: 0, carriers: 0 }
     }
 
+    pink = height(tally.carriers, rows)
+    gold = give_way(height(tally.descendants, rows), pink, rows)
     for row in 0..rows {
       below = 8 * (rows - 1 - row)
-      (mark, style) =
-        cell(height(tally.descendants, rows) - below, height(tally.carriers, rows) - below)
+      (mark, style) = cell(gold - below, pink - below)
       frame.put(column, row, mark, style)
     }
   }
@@ -50,6 +51,27 @@ fn height(count: Size, rows: Int) -> Int {
   min((8 * rows * count).ceil_div(population), 8 * rows - 1)
 }
 
+// A cell has only two colors, so the gold can't end above the pink inside the same one.
+spec fn can_show(gold: Int, pink: Int) -> Bool { gold == pink or 8 * gold.floor_div(8) >= pink }
+
+// The height at which the gold is drawn. If it ends in the same cell as the pink, that's the top of
+// the pink or of the cell.
+fn give_way(gold: Int, pink: Int, rows: Int) -> Int {
+  require 0 <= pink <= gold <= 8 * rows
+
+  // It moves to the nearest height that can be shown, and never empties a column or fills one.
+  claim can_show(result, pink) and result <= 8 * rows
+  claim every other in 0..8 * rows {
+    if can_show(other, pink) { (result - gold).abs() <= (other - gold).abs() }
+  }
+
+  claim (result == 0) == (gold == 0) and (result == 8 * rows) == (gold == 8 * rows)
+
+  ceiling = pink.round_up(8)
+  if gold >= ceiling { return gold }
+  if ceiling - gold < gold - pink and ceiling < 8 * rows { ceiling } else { pink }
+}
+
 // Whether just this many eighths of a cell have the color. Its mark fills it from the floor.
 spec fn has_eighths(drawn: (Str, Style), color: Color, count: Int) -> Bool {
   (mark, style) = drawn
@@ -61,16 +83,17 @@ spec fn has_eighths(drawn: (Str, Style), color: Color, count: Int) -> Bool {
   }
 }
 
-// Takes how far each color rises above the cell's floor. A cell can show only two colors, so if
-// both end inside it, it shows the one that has more of it.
+// Takes how far each color rises above the cell's floor.
 fn cell(gold: Int, pink: Int) -> (Str, Style) {
   // Whatever the gold does, the pink is exact.
   claim has_eighths(result, palette.pink, pink.clamp(0, 8))
-
-  if gold >= 8 and pink > 0 {
-    return (eighths[min(pink, 8)], ink(palette.pink, palette.gold))
+  claim if can_show(gold, pink) {
+    has_eighths(result, palette.gold, gold.clamp(0, 8) - pink.clamp(0, 8))
   }
 
-  color = if 2 * pink >= gold { palette.pink } else { palette.gold }
-  (eighths[gold.clamp(0, 8)], ink(color, palette.slate))
+  if pink <= 0 {
+    return (eighths[gold.clamp(0, 8)], ink(palette.gold, palette.slate))
+  }
+
+  (eighths[min(pink, 8)], ink(palette.pink, if gold >= 8 { palette.gold } else { palette.slate }))
 }

@@ -20,8 +20,18 @@ test "a long history is squeezed in, and ends with the living" {
 }
 
 expect cell(20, 3) == ("▃", ink(palette.pink, palette.gold))
-expect cell(4, 3) == ("▄", ink(palette.pink, palette.slate))
+expect cell(3, 3) == ("▃", ink(palette.pink, palette.slate))
 expect cell(4, -5) == ("▄", ink(palette.gold, palette.slate))
+
+test give_way {
+  5, 3, 4   => 3
+  6, 3, 4   => 8
+  6, 4, 4   => 4
+  9, 3, 4   => 9
+  11, 8, 4  => 11
+  31, 25, 4 => 25
+  32, 25, 4 => 32
+}
 
 test "carriers are drawn in pink, in front of the descendants in gold" {
   var frame = Frame.new((31, 5))
