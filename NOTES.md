@@ -34,7 +34,9 @@
   never the living one. With NO_COLOR, a cell that has any pink shows only the pink's height.
 - Where the chart's gold gives way, it's rounded to eighths first, and goes down if the two heights
   are equally near.
-- Unattended, it leaves a line three generations after it ended.
+- Unattended, it leaves a line three generations after it ended. The next founder is drawn from the
+  seed, so that changes the histories that follow.
+- When it starts over by itself, the waits start again, so the new history stands for 30 seconds.
 - Time stands still while the explanation is open, for a minute at most, and the key that closes it
   does nothing else.
 - With `--exhibit`, q, Ctrl-C and Ctrl-Z are like any other key that has no job: they close the

@@ -31,7 +31,8 @@ goes down, by up to six. The bars beside the chart have the true counts.
 
 With no key for 30 seconds, a history that hasn't begun begins by itself, and one that's playing
 moves on from a founder whose line has ended. Neither happens while the explanation is open. With no
-key for 3 minutes, it starts over, even if it was paused.
+key for a minute, the explanation closes, and a history that was paused plays on from where it
+stands. With no key for 3 minutes, it starts over.
 
 ## What's proved
 Of the population:
@@ -66,8 +67,11 @@ Of what a visitor is told:
   only for everybody.
 - Given a column's two heights, each cell has exactly its share of the pink. The gold is drawn to the
   nearest height that the cells can show without emptying or filling the column.
-- Until the exhibit starts over, a tick of the clock passes one generation at most, and none while
-  the explanation is open. Until it's unattended, a tick never changes the founder or the pause.
+- Until the exhibit starts over, a tick of the clock passes one generation at most, and leaves the
+  seas alone. Until it's unattended, a tick never changes the founder or the pause.
+- For a minute's ticks with no key, time stands still under the explanation, and a history that has
+  begun stays paused. From then until it starts over, it's playing with the explanation closed, and
+  every tick moves time on.
 
 ## What's only tested
 The proofs stop at those values. Passing them to the screen, and turning them into words, marks and

@@ -11,6 +11,9 @@ pub const ticks_per_generation = 25
 // With no key pressed for this long, the exhibit plays by itself.
 const unattended_after = 30s
 
+// A pause or the explanation holds it up for this long after the last key, to allow for reading.
+const play_on_after = 1m
+
 // With no key pressed for this long, it clears up after the last visitor and starts over.
 const start_over_after = 3m
 
@@ -48,6 +51,7 @@ pub fn App.on_any_key(edit self) { @idle = 0s }
 
 pub fn App.on_tick(edit self) {
   spec starts_over = old @idle + tick >= start_over_after
+  spec is_reading_time = old @idle + tick < 1m
 
   // A tick leaves the world alone or moves it on by one generation, so no news is skipped.
   claim starts_over
@@ -55,8 +59,20 @@ pub fn App.on_tick(edit self) {
     or (@world.number == old @world.number + 1
       and @world.seas == old @world.seas
       and follows(@world.living, old @world.living, old @world.seas))
-  claim if old @is_explaining and not starts_over {
-    identical(@world, old @world) and @age == old @age
+
+  // For a minute after a key, it keeps the explanation open, and a history that has begun paused.
+  claim if is_reading_time and old @is_explaining {
+    @is_explaining and identical(@world, old @world) and @age == old @age
+  }
+
+  claim if is_reading_time and not old @is_running and (old @world.number > 0 or old @age > 0) {
+    not @is_running and identical(@world, old @world) and @age == old @age
+  }
+
+  // Every tick counts toward that minute, and after it time never stands still.
+  claim starts_over or @idle == old @idle + tick
+  claim if not is_reading_time and not starts_over {
+    @is_running and not @is_explaining and (@age > old @age or @world.number > old @world.number)
   }
 
   // It never takes the founder or the pause away from a visitor who's still there.
@@ -66,6 +82,7 @@ pub fn App.on_tick(edit self) {
 
   @idle += tick
   if @idle >= start_over_after { return @start_over() }
+  if @idle >= play_on_after { (@is_explaining, @is_running) = (false, true) }
   if @is_explaining { return }
   if @idle >= unattended_after { @play_unattended() }
   if not @is_running { return }

@@ -15,15 +15,17 @@ test "left alone, it begins after 30 seconds, and starts over after 3 minutes" {
   expect exhibit.world.number == 2
 }
 
-test "a pause lasts until the exhibit starts over" {
+test "a pause lasts for a minute, and then it plays on from where it stood" {
   var exhibit = App.new(1)
   exhibit.toggle_running()
   exhibit.wait(each(1s, 10s))
   exhibit.toggle_running()
   exhibit.on_any_key()
   (number, age) = (exhibit.world.number, exhibit.age)
-  exhibit.wait(179s)
+  exhibit.wait(1m - tick)
   expect exhibit.world.number == number and exhibit.age == age
+  exhibit.wait(tick)
+  expect exhibit.world.number == number and exhibit.age == age + 1
 }
 
 test "it leaves an ended line only once the visitor has gone" {
@@ -73,10 +75,31 @@ test "it starts over even if the last visitor left the explanation open" {
   var exhibit = App.new(1)
   exhibit.next_generation()
   exhibit.is_explaining = true
-  exhibit.wait(179s)
+  exhibit.wait(1m - tick)
   expect exhibit.world.number == 1 and exhibit.is_explaining
-  exhibit.wait(1s)
+  exhibit.wait(2m)
+  expect exhibit.world.number == 49 and not exhibit.is_explaining
+  exhibit.wait(tick)
   expect exhibit.world.number == 0 and not exhibit.is_explaining
+}
+
+test "when it plays on, it keeps the history and the seas, and leaves a line that has ended" {
+  var exhibit = App.new(1)
+  exhibit.toggle_crossing(2)
+  for _ in 0..4 { exhibit.next_generation() }
+  ended = exhibit.world.lines.find_where(family => family.fate == :ended and family.since == 1)
+    else panic("none")
+  exhibit.chosen = ended
+  exhibit.is_explaining = each(false, true)
+  var expected = copy exhibit.world
+  expected.advance()
+
+  exhibit.wait(1m - tick)
+  expect exhibit.chosen == ended
+  exhibit.wait(2500ms)
+  expect exhibit.world.lines[exhibit.chosen].fate != :ended
+  expect exhibit.world.number == 5 and exhibit.world.seas == [true, true, false, true]
+  expect exhibit.world.living.parents == expected.living.parents
 }
 
 test "each new start has another history, and a founder chosen at random" {

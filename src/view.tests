@@ -356,21 +356,22 @@ fn Visit.after(self, keys: Str) -> Visit {
   visit
 }
 
+fn Visit.take_step(edit self, step: Step) {
+  match step {
+    :space => @press(" ")
+    :next => @press("n")
+    :restart => @press("r")
+    :explain => @press("?")
+    :sea(crossing) => @press("{crossing + 1}")
+    :wait => @wait(200ms)
+    :resize => @session.resize(if @frame().columns == 80 { (60, 20) } else { (80, 24) })
+  }
+}
+
 test "whatever came before, a key that the screen asks for does what it says" (steps: [Step; 10]) {
-  var visit = Visit.new(), is_small = false
+  var visit = Visit.new()
   for step in steps {
-    match step {
-      :space => visit.press(" ")
-      :next => visit.press("n")
-      :restart => visit.press("r")
-      :explain => visit.press("?")
-      :sea(crossing) => visit.press("{crossing + 1}")
-      :wait => visit.wait(200ms)
-      :resize => {
-        is_small = not is_small
-        visit.session.resize(if is_small { (60, 20) } else { (80, 24) })
-      }
-    }
+    visit.take_step(step)
 
     // The explanation asks for any key, and has its own test.
     if not visit.text().contains("Press any key") { visit.follow_instructions() }
@@ -421,4 +422,44 @@ test "a small family with no carriers is all gold on the chart" {
   var visit = Visit.new(seed: 5)
   visit.press("1234" + "n".repeat(60))
   expect visit.has_bars(24, 0) and visit.newest_column() == (0, 7)
+}
+
+test "after n, it plays on a minute after the last key" {
+  var visit = Visit.new(seed: 5)
+  visit.press("nnn")
+  if each(false, true) {
+    visit.wait(50s)
+    visit.press(right)
+  }
+
+  visit.wait(55s)
+  expect visit.text().contains("Generation 3 ") and visit.text().contains("Space play")
+  visit.wait(10s)
+  expect visit.text().contains("Generation 5 ") and visit.text().contains("Space pause")
+}
+
+test "an explanation that's left open closes after a minute, and the history plays" {
+  var visit = Visit.new(seed: 5)
+  visit.press("?")
+  visit.wait(55s)
+  expect visit.text().contains("What am I looking at?") and visit.text().contains("Generation 0 ")
+  visit.wait(10s)
+  expect not visit.text().contains("What am I looking at?") and visit.text().contains("Space pause")
+  visit.press(" ")
+  expect visit.text().contains("Generation 2 ") and visit.text().contains("Space play")
+}
+
+// The clock is run without drawing, which would take most of the time.
+test "however a visitor leaves it, time never stands still for over a minute" (steps: [Step; 6]) {
+  var visit = Visit.new(), still_for = 0s
+  for step in steps { visit.take_step(step) }
+
+  // This goes past starting over, and the wait that follows it.
+  for _ in 0..250s.ms() / app.tick.ms() {
+    before = (visit.exhibit.world.number, visit.exhibit.age)
+    visit.exhibit.on_tick()
+    still_for += app.tick
+    expect still_for <= 1m
+    if (visit.exhibit.world.number, visit.exhibit.age) != before { still_for = 0s }
+  }
 }
