@@ -43,3 +43,5 @@
   explanation, and count as a visitor's key for the waits. Nothing on the screen offers q.
 - In a window that's too small, a message replaces the display, the explanation closes, and time
   goes on.
+- A key that the terminal library doesn't know, such as the keypad's 5 with Num Lock off, is ignored.
+  It doesn't close the explanation, or start the waits again.

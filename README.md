@@ -10,6 +10,7 @@ genes, and the share goes on growing.
     stet build
     tmp/main             # a new history each time
     tmp/main --seed 5    # the same history for the same keys at the same moments
+    tmp/main --exhibit   # for a gallery: no key ends or suspends it
 
 It needs a UTF-8 terminal of at least 80 by 24, and looks best with 256 colors.
 
@@ -27,12 +28,25 @@ goes down, by up to six. The bars beside the chart have the true counts.
 | n | Go on to the next generation at once |
 | r | Start over, with a new history and every sea open |
 | ? or h | Explain the display |
-| q | Quit |
+| q | Quit, except with `--exhibit` |
 
 With no key for 30 seconds, a history that hasn't begun begins by itself, and one that's playing
 moves on from a founder whose line has ended. Neither happens while the explanation is open. With no
 key for a minute, the explanation closes, and a history that was paused plays on from where it
 stands. With no key for 3 minutes, it starts over.
+
+## In a gallery
+With `--exhibit`, with or without `--seed`, q, Ctrl-C and Ctrl-Z have no job, and nothing on the
+screen offers q. Start it in place of the gallery's shell, so that none is left behind it:
+
+    echo $$ > ~/exhibit.pid; exec tmp/main --exhibit
+
+Stop it by a signal, from another terminal or over SSH. That puts the terminal back as it was:
+
+    kill -TERM $(cat ~/exhibit.pid)
+
+Keys that the terminal or the desktop takes for itself, such as Alt-F4, never reach the program, so
+turn those off there.
 
 ## What's proved
 Of the population:
@@ -86,6 +100,8 @@ colors, is only tested:
   the explanation have tests of their own.
 - Nothing is drawn in its background's color, with 16 colors or with 256, and a key that the screen
   asks for does what it says.
+- With `--exhibit`, no key ends or suspends the program. It's proved only that the screen's own
+  code never asks to quit when it's told not to. Ctrl-C and Ctrl-Z are the terminal library's.
 - A whole day's numbers fit at 80 by 24. That script is too slow for the gate, so after `stet build`,
   run `PROGRAM=$PWD/tmp/main stet run slow/long_day.stet`.
 
@@ -101,4 +117,5 @@ and sums keep their guards, and so does the search for a living line when it pla
 - The exhibit: app has the clock and the visitor's choices, and news has the announcements.
 - The screen: view has the layout and the keys, and draws with sea_map, roll, panel, chart and
   about.
-- For tests: cells reads a drawn frame back, with each cell's position and colors.
+- For tests: cells reads a drawn frame back, with each cell's position and colors, and gallery tries
+  to get out of the running program.

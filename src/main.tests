@@ -89,3 +89,13 @@ test "on a terminal with 16 colors, those who aren't descendants can be seen" {
   expect others.size > 100
   for someone in others { expect someone.style.color != someone.style.background }
 }
+
+test "with --exhibit, keys that are typed before the first frame don't end it" {
+  run_as_written()
+  Env.arguments = ["--exhibit"]
+  Stdin.input = copy each("\x03", "\x1a", "q").bytes
+  Signals.after(2s, :term)
+  _ = main()
+  expect Terminal.mode is :normal and Signals.exit_signal == :term
+  expect Stdout.out.utf8_lossy().count("\x1b[?1049l") == 1
+}

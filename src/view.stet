@@ -20,28 +20,35 @@ const roomy_rows = 38
 const years_per_generation = 25
 
 // This runs again after every key or timer, so change the state only inside a handler.
-pub fn show(edit exhibit: App) {
+// Unless `can_quit`, no key ends or suspends the program.
+pub fn show(edit exhibit: App, can_quit: Bool) {
+  claim if not can_quit { ui.quit never called }
+
   if ui.every("tick", app.tick) { exhibit.on_tick() }
 
   ui.with_size((columns, rows) => {
     is_too_small = columns < min_columns or rows < min_rows
-    handle_keys(edit exhibit, is_too_small)
+    handle_keys(edit exhibit, is_too_small, can_quit)
     if is_too_small {
-      ui.text("Please make the window at least {min_columns} by {min_rows}, or press q to quit.")
+      way_out = if can_quit { ", or press q to quit" } else { "" }
+      ui.text("Please make the window at least {min_columns} by {min_rows}{way_out}.")
 
       // The explanation can't be seen here, so it mustn't stop time.
       if exhibit.is_explaining and ui.after("close", app.tick) { exhibit.is_explaining = false }
     } else {
-      ui.column(height: :fill, style: ink(palette.white), () => screen(exhibit, rows))
+      ui.column(height: :fill, style: ink(palette.white), () => screen(exhibit, rows, can_quit))
       if exhibit.is_explaining { about.show() }
     }
   })
 }
 
-fn handle_keys(edit exhibit: App, is_too_small: Bool) {
+fn handle_keys(edit exhibit: App, is_too_small: Bool, can_quit: Bool) {
   ui.intercept_keys(event => {
     exhibit.on_any_key()
     was_explaining = replace(edit exhibit.is_explaining, false)
+
+    // If these were passed on, term_ui would end or suspend the program.
+    if not can_quit and event is :key(:char('c' | 'z'), :ctrl) { return true }
 
     // The key that closes a page in view does nothing else, but Ctrl-C and the like still work.
     was_explaining and not is_too_small and event is :key(_, :plain)
@@ -59,7 +66,7 @@ fn handle_keys(edit exhibit: App, is_too_small: Bool) {
   if is_letter_pressed('n') { exhibit.next_generation() }
   if is_letter_pressed('r') { exhibit.start_over() }
   if ui.is_pressed(:char('?')) or is_letter_pressed('h') { exhibit.is_explaining = true }
-  if is_letter_pressed('q') { ui.quit() }
+  if can_quit and is_letter_pressed('q') { ui.quit() }
 }
 
 // Somebody may have left Caps Lock on.
@@ -67,7 +74,7 @@ fn is_letter_pressed(letter: Char) -> Bool {
   ui.is_pressed(:char(letter)) or ui.is_pressed(:char(letter.upper_ascii()))
 }
 
-fn screen(exhibit: App, rows: Size) {
+fn screen(exhibit: App, rows: Size, can_quit: Bool) {
   title(exhibit)
   ui.canvas((edit frame) => sea_map.draw(edit frame, exhibit))
   ui.canvas(height: :fixed(1), (edit frame) => sea_map.draw_labels(edit frame, exhibit.world.seas))
@@ -76,7 +83,7 @@ fn screen(exhibit: App, rows: Size) {
   ui.label("")
   details(exhibit, panel.rows * if rows >= roomy_rows { 2 } else { 1 })
   ui.label(news.bulletin(exhibit.world), style: ink(palette.sky), align: :center)
-  key_line(exhibit)
+  key_line(exhibit, can_quit)
 }
 
 fn title(exhibit: App) {
@@ -113,16 +120,16 @@ fn banner(shown: news.Banner) {
   })
 }
 
-fn key_line(exhibit: App) {
-  keys = [
+fn key_line(exhibit: App, can_quit: Bool) {
+  var keys: List<(Str, Str)> = [
     ("←↑↓→", "founder"),
     ("1-4", "seas"),
     ("Space", if exhibit.is_running { "pause" } else { "play " }),
     ("n", "next"),
     ("r", "restart"),
     ("?", "about"),
-    ("q", "quit"),
   ]
+  if can_quit { keys.push(("q", "quit")) }
 
   var runs = List<Run>()
   for (key, action) in keys {

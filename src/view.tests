@@ -8,16 +8,18 @@ const right = "\x1b[C"
 const up = "\x1b[A"
 const down = "\x1b[B"
 
-type Visit { exhibit: App, session: ui.Session }
+type Visit { exhibit: App, session: ui.Session, can_quit: Bool }
 
-fn Visit.new(size: (Int, Int) = (80, 24), seed: u64 = 1) -> Visit {
-  var visit = Visit { exhibit: App.new(seed), session: ui.Session.new(size) }
+fn Visit.new(size: (Int, Int) = (80, 24), seed: u64 = 1, can_quit: Bool = true) -> Visit {
+  var visit = Visit { exhibit: App.new(seed), session: ui.Session.new(size), can_quit }
   _ = visit.frame()
   visit
 }
 
 fn Visit.frame(edit self) -> Frame {
-  @session.render((edit provider) => with ui.View = edit provider { show(edit @exhibit) })
+  @session.render((edit provider) => with ui.View = edit provider {
+    show(edit @exhibit, @can_quit)
+  })
 }
 
 fn Visit.text(edit self) -> Text { @frame().text() }
@@ -461,5 +463,36 @@ test "however a visitor leaves it, time never stands still for over a minute" (s
     still_for += app.tick
     expect still_for <= 1m
     if (visit.exhibit.world.number, visit.exhibit.age) != before { still_for = 0s }
+  }
+}
+
+test "in a gallery, the line of keys has no q" {
+  var visit = Visit.new(can_quit: false)
+  expect visit.text().lines()[23].trim()
+    == "←↑↓→ founder  1-4 seas  Space play   n next  r restart  ? about"
+}
+
+test "in a gallery, q, Ctrl-C and Ctrl-Z close the explanation, and show that a visitor is there" {
+  key = each("q", "Q", "\x03", "\x1a")
+  var visit = Visit.new(can_quit: false)
+  visit.press("n?" + key)
+  expect not visit.text().contains("What am I looking at?")
+  visit.wait(1s)
+  visit.press(key)
+  visit.wait(1m - app.tick)
+  expect not visit.exhibit.is_running
+  visit.wait(app.tick)
+  expect visit.exhibit.is_running and not visit.session.has_quit()
+}
+
+test "whatever came before, a gallery offers no q, and has the same history" (steps: [Step; 10]) {
+  var gallery = Visit.new(can_quit: false), home = Visit.new()
+  for step in steps {
+    gallery.take_step(step)
+    home.take_step(step)
+    text = gallery.text()
+    expect not text.contains("quit") and not text.words().has("q")
+    expect not gallery.after("qQ").session.has_quit()
+    if gallery.frame().columns == 80 { expect text.lines()[..23] == home.text().lines()[..23] }
   }
 }

@@ -1,0 +1,94 @@
+// These tests run the program on a simulated machine, and try to get out of it as a visitor might.
+import extra/tui
+import server/scenarios { HostProcess, becomes_true, run_command, start_command }
+import ./main
+
+// What a running program has on its screen, which is at most 80 by 24.
+fn screen_of(program: HostProcess) -> Text {
+  var pane = tui.Pane.new(80, 24, 0)
+  _ = pane.push(program.terminal_output().bytes)
+  pane.frame(0).text()
+}
+
+// Types the keys, and waits for the screen to show some text.
+fn press(program: HostProcess, keys: Str, until: Str) {
+  program.type_text(keys)
+  expect becomes_true(1s, () => screen_of(program).contains(until))
+}
+
+// Even to suspend, the program would leave the full screen.
+fn has_left(program: HostProcess) -> Bool {
+  program.exit_code() is not none or program.terminal_output().contains("\x1b[?1049l")
+}
+
+// q, Q, Ctrl-C, Ctrl-Z, Ctrl-\ and Ctrl-D.
+const ways_out = "qQ\x03\x1a\x1c\x04"
+
+test "without --exhibit, q is offered, and q, Ctrl-C and Ctrl-Z leave the screen" with scenarios {
+  (key, exit_code) = each(("q", some(0)), ("\x03", some(130)), ("\x1a", none))
+  scenarios.run(main.main, autostart: false, () => {
+    program = start_command("", has_terminal: true)
+    press(program, "", until: "q quit")
+    program.type_text(key)
+    expect program.wait_for_exit(1s) == exit_code and has_left(program)
+  })
+}
+
+test "with --exhibit, only a signal ends it, even after it has started over" with scenarios {
+  arguments = each("--exhibit --seed 5", "--exhibit")
+  scenarios.run(main.main, autostart: false, () => {
+    program = start_command(arguments, has_terminal: true)
+    press(program, "", until: "Generation 0")
+    press(program, ways_out + "n", until: "Generation 1 ")
+    press(program, "?", until: "What am I looking at?")
+    program.type_text("\x03")
+    expect becomes_true(1s, () => not screen_of(program).contains("What am I looking at?"))
+    press(program, "r", until: "Generation 0")
+    press(program, ways_out + "n", until: "Generation 1 ")
+
+    expect program.wait_for_exit(181s) is none and screen_of(program).contains("Generation 0")
+    press(program, ways_out + "n", until: "Generation 1 ")
+    expect not screen_of(program).contains("quit") and not has_left(program)
+
+    program.signal(:term)
+    expect program.wait_for_exit(1s) == 143
+  })
+}
+
+test "with --exhibit, a window that's too small has no way out" with scenarios {
+  scenarios.run(main.main, autostart: false, () => {
+    program = start_command("--exhibit", has_terminal: true)
+    program.resize(60, 20)
+    press(program, "", until: "Please make the window at least 80 by 24.")
+    expect not screen_of(program).contains("q")
+    program.type_text("q\x03")
+    expect program.wait_for_exit(1s) is none
+    program.resize(80, 24)
+    press(program, "", until: "Generation 0")
+    expect not has_left(program)
+  })
+}
+
+test "with --exhibit, no byte that a key sends leaves the screen, with or without Alt"
+    with scenarios {
+  (columns, rows) = each((80, 24), (60, 20), (1, 1))
+  before = each("", "?", "\x1b")
+  scenarios.run(main.main, autostart: false, () => {
+    program = start_command("--exhibit", has_terminal: true)
+    press(program, "", until: "Generation 0")
+    program.resize(columns, rows)
+    for byte in 0..128 {
+      program.type_bytes(concat([before, [u8(byte)]]))
+      expect program.wait_for_exit(100ms) is none
+    }
+
+    expect not has_left(program)
+  })
+}
+
+test "--help lists --exhibit" with scenarios {
+  scenarios.run(main.main, autostart: false, () => {
+    help = run_command("--help")
+    expect help.exit_code == 0 and help.stdout.contains("--exhibit")
+  })
+}
