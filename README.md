@@ -100,8 +100,9 @@ colors, is only tested:
   the explanation have tests of their own.
 - Nothing is drawn in its background's color, with 16 colors or with 256, and a key that the screen
   asks for does what it says.
-- With `--exhibit`, no key ends or suspends the program. It's proved only that the screen's own
-  code never asks to quit when it's told not to. Ctrl-C and Ctrl-Z are the terminal library's.
+- With `--exhibit`, no key ends or suspends the program, and SIGTERM puts the terminal back. That's
+  tried on a simulated terminal and a real one. All that's proved of it is that the view never asks
+  to quit once it's told not to, which doesn't cover Ctrl-C or Ctrl-Z.
 - A whole day's numbers fit at 80 by 24. That script is too slow for the gate, so after `stet build`,
   run `PROGRAM=$PWD/tmp/main stet run slow/long_day.stet`.
 

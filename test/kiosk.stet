@@ -1,14 +1,13 @@
 // For scripts: runs the built program, PROGRAM, on a terminal of its own, and reads what it draws.
 import exec
-import settings
 import tasks
 import extra/tui
 
 // `screen` is a terminal emulator, on which the program's output is played.
 pub type Kiosk { child: exec.Child, screen: tui.Pane }
 
-pub fn Kiosk.new() -> Kiosk {
-  program = settings.program("PROGRAM") else panic("PROGRAM isn't set")
+pub fn Kiosk.new(is_in_gallery: Bool = false) -> Kiosk {
+  program = Env.get("PROGRAM") else panic("PROGRAM isn't set")
   options = exec.Start {
     input: :terminal,
     output: :terminal,
@@ -17,7 +16,8 @@ pub fn Kiosk.new() -> Kiosk {
     input_permit: exec.any_input(),
   }
 
-  :started(child) = exec.start(program, options) else panic("it didn't start")
+  command: exec.Command = if is_in_gallery { "{program} --exhibit --seed 5" } else { "{program}" }
+  :started(child) = exec.start(command, options) else panic("it didn't start")
   var kiosk = Kiosk { child, screen: tui.Pane.new(80, 24, 0) }
   kiosk.wait_for("Generation 0")
   kiosk
@@ -60,4 +60,18 @@ pub fn Kiosk.quit(self) {
   // Read to the end, since it can't end while the terminal's buffer is full.
   while @receive() is not none {}
   if not exec.wait_for_end(@child) is :exited(0) { panic("it didn't end cleanly") }
+}
+
+// Stops it as staff would, and checks that the terminal is put back.
+pub fn Kiosk.terminate(self) {
+  if not Exec.signal(@child, :term, false) is :done { panic("it had already gone") }
+
+  var output = List<u8>()
+  while @receive() is some(piece) { output.append(piece) }
+  if not output.contains("\x1b[?1049l") { panic("it didn't leave the full screen") }
+
+  terminal = Exec.stream(@child, :input) else panic("it has no terminal")
+  :ok(modes) = Exec.modes(terminal) else panic("the terminal's modes can't be read")
+  if modes != exec.TerminalModes {} { panic("the terminal's modes weren't put back") }
+  if not exec.wait_for_end(@child) is :killed(15) { panic("it didn't end by SIGTERM") }
 }
