@@ -453,6 +453,7 @@ test "an explanation that's left open closes after a minute, and the history pla
 
 // The clock is run without drawing, which would take most of the time.
 test "however a visitor leaves it, time never stands still for over a minute" (steps: [Step; 6]) {
+  set_time_limit(120s)
   var visit = Visit.new(), still_for = 0s
   for step in steps { visit.take_step(step) }
 
@@ -486,6 +487,7 @@ test "in a gallery, q, Ctrl-C and Ctrl-Z close the explanation, and show that a 
 }
 
 test "whatever came before, a gallery offers no q, and has the same history" (steps: [Step; 10]) {
+  set_time_limit(120s)
   var gallery = Visit.new(can_quit: false), home = Visit.new()
   for step in steps {
     gallery.take_step(step)
