@@ -15,6 +15,10 @@
 10. Time never stands still for more than a minute after the last key.
 11. With `--exhibit`, no key ends or suspends the program.
 12. The chart shows pink for a generation exactly when somebody in it carried the founder's genes.
+13. A traced line is real: it starts at the founder, ends at the highlighted person, and each person
+    on it is a child of the one before. There's a line exactly when that person is a descendant.
+14. On a traced line, pink never follows gold.
+15. Tracing never changes the history.
 
 ## Other rules that a visitor would notice
 - Generations don't overlap, and each has 24 people on each island. One counts as 25 years.
@@ -37,11 +41,23 @@
 - Unattended, it leaves a line three generations after it ended. The next founder is drawn from the
   seed, so that changes the histories that follow.
 - When it starts over by itself, the waits start again, so the new history stands for 30 seconds.
-- Time stands still while the explanation is open, for a minute at most, and the key that closes it
-  does nothing else.
-- With `--exhibit`, q, Ctrl-C and Ctrl-Z are like any other key that has no job: they close the
-  explanation, and count as a visitor's key for the waits. Nothing on the screen offers q.
-- In a window that's too small, a message replaces the display, the explanation closes, and time
-  goes on.
+- The explanation, a trace and the message that the history is too long to trace are pages. Time
+  stands still while one is open, for a minute at most, and the key that closes it does nothing else.
+- An arrow closes neither a trace nor that message, even with Shift, Ctrl or Alt.
+- A trace's highlight starts on the island with descendants that's farthest from the founder's, the
+  western on a tie, on the first descendant as one reads a page. If the line has ended, it starts on
+  the first person on the founder's island.
+- From the end of a row, Left and Right take the highlight to the same row of the next island. It
+  stops at the edges of the map, where the roll wraps around.
+- Each carrier on a traced line, after the founder, got some of the founder's pieces from the person
+  before. Of such lines it has the fewest boats, and then the latest last carrier. A tie always goes
+  the same way.
+- A line that's too long for the window has its longest stretches of one island and one mark
+  shortened. If its boats still don't fit, the latest are left out and counted. The words always
+  count the whole line.
+- A banner that blames a closed sea also says if the founder's genes are gone.
+- With `--exhibit`, q, Ctrl-C and Ctrl-Z are like any other key that has no job: they close a
+  page, and count as a visitor's key for the waits. Nothing on the screen offers q.
+- In a window that's too small, a message replaces the display, any page closes, and time goes on.
 - A key that the terminal library doesn't know, such as the keypad's 5 with Num Lock off, is ignored.
-  It doesn't close the explanation, or start the waits again.
+  It doesn't close a page, or start the waits again.
