@@ -10,11 +10,13 @@ import ./world { World }
 // Founders are listed in columns of this many.
 pub const rows = 2
 
+const spaced_legend_columns = 85
+
 pub table Standing | mark: Str | color: Color  | meaning: Str {
   living           | "•"       | palette.white | "spreading"
   ended            | "×"       | palette.gray  | "ended"
   universal        | "♦"       | palette.pink  | "everybody's ancestor"
-  ghost            | "☼"       | palette.gold  | "same, genes lost"
+  ghost            | "☼"       | palette.gold  | "ancestor of all, no genes"
 }
 
 pub fn standing(world: World, founder: Founder) -> Standing {
@@ -61,9 +63,11 @@ pub fn draw(edit frame: Frame, exhibit: App) {
     frame.put(column, founder % rows, status.mark, style)
   }
 
-  frame.put(1, rows, "Founders:", bold(palette.gray, palette.slate))
+  // At 80 columns the legend takes the whole row, so it's only spaced out in a wider window.
+  space = if frame.columns >= spaced_legend_columns { " " } else { "" }
+  frame.put(0, rows, "{space}Founders:", bold(palette.gray, palette.slate))
   for status in Standing.all {
-    frame.append("  {status.mark} ", ink(status.color, palette.slate))
+    frame.append("{space} {status.mark} ", ink(status.color, palette.slate))
     frame.append(status.meaning, ink(palette.gray, palette.slate))
   }
 }

@@ -62,10 +62,11 @@ test "an arrow moves the highlight the way that it points" {
 }
 
 test "the legend says what each mark means, in that mark's color" {
-  var frame = Frame.new((80, rows + 1))
+  (columns, gap) = each((80, " "), (84, " "), (85, "  "))
+  var frame = Frame.new((columns, rows + 1))
   draw(edit frame, App.new(1))
-  expect frame.text().lines()[rows].trim()
-    == "Founders:  • spreading  × ended  ♦ everybody's ancestor  ☼ same, genes lost"
+  meanings = ["• spreading", "× ended", "♦ everybody's ancestor", "☼ ancestor of all, no genes"]
+  expect frame.text().lines()[rows].trim() == "Founders:{gap}{meanings.join(gap)}"
   legend = Cells.of(frame).with_marks("•×♦☼").filter(found => found.row == rows)
   expect legend.map(found => found.style.color)
     == [palette.white, palette.gray, palette.pink, palette.gold]
