@@ -44,7 +44,7 @@ pub fn banner(world: World, founder: Founder, is_running: Bool) -> Banner {
         "Choose a founder with the arrow keys, and press Space to find out."
       },
     )
-    :spreading => ("Following {name}", progress(world, founder))
+    :spreading => progress(world, founder)
     :ended => (
       "The line of {name} has ended",
       "Since generation {family.since}, nobody alive descends from them. Choose another founder.",
@@ -100,21 +100,21 @@ fn barrier(world: World, reached: [Bool]) -> Crossing? {
   none
 }
 
-fn progress(world: World, founder: Founder) -> Text {
+// The headline and the detail for a family that's still spreading.
+fn progress(world: World, founder: Founder) -> (Text, Text) {
+  following = "Following {names.founder_in_full(founder)}"
+  has_lost_genes = world.lines[founder].tally.carriers == 0
   reached = List.filled_by(island_count, island => is_reached(world, founder, island))
   if barrier(world, reached) is some(crossing) {
-    return "A closed sea holds the family back. Press {crossing + 1} to open it."
+    // The second line has no room for the genes.
+    headline = if has_lost_genes { "{following}, whose genes are gone" } else { following }
+    return (headline, "A closed sea holds the family back. Press {crossing + 1} to open it.")
   }
 
   count = reached.count(is_there => is_there)
   extent = if count == island_count { "every island" } else { count.with_noun("island", "islands") }
-  genes = if world.lines[founder].tally.carriers == 0 {
-    ", but its founder's genes are gone"
-  } else {
-    ""
-  }
-
-  "The family lives on {extent}{genes}."
+  genes = if has_lost_genes { ", but its founder's genes are gone" } else { "" }
+  (following, "The family lives on {extent}{genes}.")
 }
 
 spec fn has_fate(world: World, founder: Int, fate: Fate) -> Bool {

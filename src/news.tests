@@ -80,6 +80,21 @@ test "the banner names the closed sea that holds a family back" {
   }
 }
 
+test "a banner that blames a closed sea says whether the founder's genes are gone" {
+  world = after(30, closed: [1])
+  var answers = Set<Bool>()
+  for founder in 0..population {
+    if world.lines[founder].fate == :ended { continue }
+    are_gone = not world.living.people.any(someone => someone.carries(founder))
+    answers.add(are_gone)
+    genes = if are_gone { ", whose genes are gone" } else { "" }
+    expect banner(world, founder, is_running: true).headline
+      == "Following {names.founder_in_full(founder)}{genes}"
+  }
+
+  expect answers.size == 2
+}
+
 test "a closed sea is no barrier to a family that's already past it, or not yet at it" {
   world = after(0, closed: [1])
   expect barrier(world, [false, true, true, false, false]) is none

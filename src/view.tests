@@ -426,6 +426,13 @@ test "a small family with no carriers is all gold on the chart" {
   expect visit.has_bars(24, 0) and visit.newest_column() == (0, 7)
 }
 
+test "the banner asks for a sea to be opened, and says that the genes are gone" {
+  var visit = Visit.new(seed: 5)
+  visit.press("1234" + "n".repeat(60))
+  expect visit.text().contains("Following Adun of Dunu, whose genes are gone")
+  expect visit.text().contains("A closed sea holds the family back. Press 3 to open it.")
+}
+
 test "after n, it plays on a minute after the last key" {
   var visit = Visit.new(seed: 5)
   visit.press("nnn")
