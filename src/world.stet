@@ -3,11 +3,14 @@ import random { Rng }
 import ./generation { Generation, follows }
 import ./islands { Crossing, Seas, crossing_count, population }
 import ./line { Line, is_true_fate, is_true_tally }
+import ./pedigree { Pedigree }
 
 pub type World {
   // The founders are generation 0.
   pub readonly number: Size,
-  pub readonly living: Generation,
+  pub readonly living: Frozen<Generation>,
+  // Every generation so far. It's dropped once the history is too long to trace.
+  pub readonly pedigree: Pedigree?,
   pub readonly seas: Seas,
   // A line for each founder. All are kept, so a visitor can choose another founder at any time.
   pub readonly lines: List<Line>,
@@ -28,6 +31,11 @@ pub type World {
   claim every family in @lines {
     (family.genes_lost_in is none) == (family.tally.carriers > 0)
   }
+  // The pedigree is kept for just 200 generations, and ends with the people who are alive.
+  claim (@pedigree is not none) == (@number <= 200)
+  claim if @pedigree is some(kept) {
+    kept.generations.size == @number + 1 and identical(kept.living(), @living.value)
+  }
 
 pub fn World.new(seed: u64) -> World {
   claim result.number == 0 and result.travelers == 0
@@ -40,10 +48,18 @@ pub fn World.new(seed: u64) -> World {
   }
 
   var rng = random.new(seed)
-  living = Generation.founders(edit rng)
+  living = Frozen.of(Generation.founders(edit rng))
   var lines = List.filled(population, Line.new())
   for founder in 0..population { lines[founder].record(founder, living.people, 0) }
-  World { number: 0, living, seas: islands.all_open, lines, travelers: 0, rng }
+  World {
+    number: 0,
+    living,
+    pedigree: Pedigree.new(living),
+    seas: islands.all_open,
+    lines,
+    travelers: 0,
+    rng,
+  }
 }
 
 pub fn World.toggle(edit self, crossing: Crossing) {
@@ -56,6 +72,13 @@ pub fn World.toggle(edit self, crossing: Crossing) {
 pub fn World.advance(edit self) {
   claim follows(@living, old @living, old @seas)
   claim @number == old @number + 1 and @seas == old @seas
+
+  // The past is never rewritten.
+  claim if @pedigree is some(now) and (old @pedigree) is some(before) {
+    every number in 0..before.generations.size {
+      identical(now.generations[number], before.generations[number])
+    }
+  }
 
   // An announcement is never taken back.
   claim every founder in 0..population {
@@ -75,7 +98,8 @@ pub fn World.advance(edit self) {
   }
 
   @travelers += @living.voyages.count(voyage => @seas[voyage.crossing()])
-  @living = @living.next(@seas, edit @rng)
+  @living = Frozen.of(@living.next(@seas, edit @rng))
+  if @pedigree.take() is some(kept) { @pedigree = kept.extended(@living) }
   @number += 1
   prove every founder in 0..population {
     if @lines[founder].tally.carriers == 0 {

@@ -75,3 +75,18 @@ test "a line remembers only its latest tallies" {
     expect world.lines[60].history == tallies.last_items(line.max_history)
   }
 }
+
+test "the pedigree has each generation as it lived, until the history is too long to trace" {
+  var world = World.new(1), parents: List<List<Couple>> = [[]]
+  for _ in 0..200 {
+    world.advance()
+    parents.push(world.living.parents)
+  }
+
+  kept = (copy world.pedigree) else panic("it was dropped too soon")
+  expect kept.generations.map(past => past.parents) == parents
+  for _ in 0..2 {
+    world.advance()
+    expect world.pedigree is none
+  }
+}
