@@ -27,6 +27,8 @@ fn spots_in_rows() -> List<(HalfSteps, Int)> {
   found
 }
 
+pub fn spot_of(place: Place) -> (Int, Int) { spots[place % island_size] }
+
 // The column of an island's middle, on a screen this wide.
 pub fn middle_column(island: Island, columns: Int) -> Int {
   (2 * island + 1) * columns / (2 * island_count)
@@ -57,7 +59,7 @@ fn Layout.top_row(self, island: Island) -> Int {
 
 fn Layout.cell_of(self, place: Place) -> (Int, Int) {
   island = island_of(place)
-  (half_steps, row) = spots[place % island_size]
+  (half_steps, row) = spot_of(place)
   column = middle_column(island, @columns) + (half_steps * @step_x).floor_div(2)
   (column, @top_row(island) + row * @step_y)
 }
