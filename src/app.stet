@@ -11,7 +11,7 @@ pub const ticks_per_generation = 25
 // With no key pressed for this long, the exhibit plays by itself.
 const unattended_after = 30s
 
-// A pause or the explanation holds it up for this long after the last key, to allow for reading.
+// A pause or a page holds it up for this long after the last key, to allow for reading.
 const play_on_after = 1m
 
 // With no key pressed for this long, it clears up after the last visitor and starts over.
@@ -20,13 +20,16 @@ const start_over_after = 3m
 // When it plays by itself, the end of a line stays on the screen for this many generations.
 const generations_of_mourning = 3
 
+// What a visitor can open over the display.
+pub type Page = explanation
+
 pub type App {
   pub readonly world: World,
   pub chosen: Founder,
   // A new world waits, so that a visitor can choose a founder before anything happens.
   pub readonly is_running: Bool = false,
-  // Time stands still while the page that explains the exhibit is open.
-  pub is_explaining: Bool = false,
+  // Time stands still while a page is open.
+  pub page: Page? = none,
   // How many ticks the living generation has had.
   pub readonly age: Size = 0,
   // The time since the last key, or since this world began.
@@ -60,9 +63,9 @@ pub fn App.on_tick(edit self) {
       and @world.seas == old @world.seas
       and follows(@world.living, old @world.living, old @world.seas))
 
-  // For a minute after a key, it keeps the explanation open, and a history that has begun paused.
-  claim if is_reading_time and old @is_explaining {
-    @is_explaining and identical(@world, old @world) and @age == old @age
+  // For a minute after a key, it keeps a page open, and a history that has begun paused.
+  claim if is_reading_time and (old @page) is not none {
+    @page == old @page and identical(@world, old @world) and @age == old @age
   }
 
   claim if is_reading_time and not old @is_running and (old @world.number > 0 or old @age > 0) {
@@ -72,7 +75,7 @@ pub fn App.on_tick(edit self) {
   // Every tick counts toward that minute, and after it time never stands still.
   claim starts_over or @idle == old @idle + tick
   claim if not is_reading_time and not starts_over {
-    @is_running and not @is_explaining and (@age > old @age or @world.number > old @world.number)
+    @is_running and @page is none and (@age > old @age or @world.number > old @world.number)
   }
 
   // It never takes the founder or the pause away from a visitor who's still there.
@@ -82,8 +85,8 @@ pub fn App.on_tick(edit self) {
 
   @idle += tick
   if @idle >= start_over_after { return @start_over() }
-  if @idle >= play_on_after { (@is_explaining, @is_running) = (false, true) }
-  if @is_explaining { return }
+  if @idle >= play_on_after { (@page, @is_running) = (none, true) }
+  if @page is not none { return }
   if @idle >= unattended_after { @play_unattended() }
   if not @is_running { return }
   if @age + 1 == ticks_per_generation { @next_generation() } else { @age += 1 }

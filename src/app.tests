@@ -74,13 +74,13 @@ test "unattended, it stays with a founder whose line goes on" {
 test "it starts over even if the last visitor left the explanation open" {
   var exhibit = App.new(1)
   exhibit.next_generation()
-  exhibit.is_explaining = true
+  exhibit.page = :explanation
   exhibit.wait(1m - tick)
-  expect exhibit.world.number == 1 and exhibit.is_explaining
+  expect exhibit.world.number == 1 and exhibit.page == :explanation
   exhibit.wait(2m)
-  expect exhibit.world.number == 49 and not exhibit.is_explaining
+  expect exhibit.world.number == 49 and exhibit.page is none
   exhibit.wait(tick)
-  expect exhibit.world.number == 0 and not exhibit.is_explaining
+  expect exhibit.world.number == 0 and exhibit.page is none
 }
 
 test "when it plays on, it keeps the history and the seas, and leaves a line that has ended" {
@@ -90,7 +90,7 @@ test "when it plays on, it keeps the history and the seas, and leaves a line tha
   ended = exhibit.world.lines.find_where(family => family.fate == :ended and family.since == 1)
     else panic("none")
   exhibit.chosen = ended
-  exhibit.is_explaining = each(false, true)
+  if each(false, true) { exhibit.page = :explanation }
   var expected = copy exhibit.world
   expected.advance()
 

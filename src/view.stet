@@ -33,11 +33,11 @@ pub fn show(edit exhibit: App, can_quit: Bool) {
       way_out = if can_quit { ", or press q to quit" } else { "" }
       ui.text("Please make the window at least {min_columns} by {min_rows}{way_out}.")
 
-      // The explanation can't be seen here, so it mustn't stop time.
-      if exhibit.is_explaining and ui.after("close", app.tick) { exhibit.is_explaining = false }
+      // A page can't be seen here, so it mustn't stop time.
+      if exhibit.page is not none and ui.after("close", app.tick) { exhibit.page = none }
     } else {
       ui.column(height: :fill, style: ink(palette.white), () => screen(exhibit, rows, can_quit))
-      if exhibit.is_explaining { about.show() }
+      if exhibit.page == :explanation { about.show() }
     }
   })
 }
@@ -45,13 +45,13 @@ pub fn show(edit exhibit: App, can_quit: Bool) {
 fn handle_keys(edit exhibit: App, is_too_small: Bool, can_quit: Bool) {
   ui.intercept_keys(event => {
     exhibit.on_any_key()
-    was_explaining = replace(edit exhibit.is_explaining, false)
+    had_page = exhibit.page.take() is not none
 
     // If these were passed on, term_ui would end or suspend the program.
     if not can_quit and event is :key(:char('c' | 'z'), :ctrl) { return true }
 
     // The key that closes a page in view does nothing else, but Ctrl-C and the like still work.
-    was_explaining and not is_too_small and event is :key(_, :plain)
+    had_page and not is_too_small and event is :key(_, :plain)
   })
 
   if ui.is_pressed(:left) { exhibit.chosen = roll.neighbor(exhibit.chosen, :left) }
@@ -65,7 +65,7 @@ fn handle_keys(edit exhibit: App, is_too_small: Bool, can_quit: Bool) {
   if ui.is_pressed(:char(' ')) or ui.is_pressed(:enter) { exhibit.toggle_running() }
   if is_letter_pressed('n') { exhibit.next_generation() }
   if is_letter_pressed('r') { exhibit.start_over() }
-  if ui.is_pressed(:char('?')) or is_letter_pressed('h') { exhibit.is_explaining = true }
+  if ui.is_pressed(:char('?')) or is_letter_pressed('h') { exhibit.page = :explanation }
   if can_quit and is_letter_pressed('q') { ui.quit() }
 }
 

@@ -141,7 +141,7 @@ test "whatever is pressed, the banner agrees with the map" (choices: [u8; 24]) {
     visit.session.send_event(events[choice % events.size])
     visit.wait(200ms)
     text = visit.text()
-    if visit.exhibit.is_explaining { continue }
+    if visit.exhibit.page is not none { continue }
 
     // The panel has one ● and one ◆ of its own.
     descendants = text.count("●") + text.count("◆") - 2
