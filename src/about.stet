@@ -31,7 +31,10 @@ fn explanation() {
       + "still has. \"Top carrier\" shows them in the person who has the most. With our 23 pairs, "
       + "fading takes longer."
   )
-  ui.text("Close a sea with 1 to 4, and open it later. One boat can be enough.")
+  ui.text(
+    "Close a sea with 1 to 4, and open it later. One boat can be enough. To see how, use t to trace "
+      + "a living person back to the founder."
+  )
   ui.label("Press any key", style: ink(palette.gray, palette.slate), align: :center)
 }
 

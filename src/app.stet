@@ -2,7 +2,7 @@
 import random { Rng }
 import ./generation { follows }
 import ./genome { Founder }
-import ./islands { Crossing, population }
+import ./islands { Crossing, Place, population }
 import ./world { World }
 
 pub const tick = 100ms
@@ -20,8 +20,9 @@ const start_over_after = 3m
 // When it plays by itself, the end of a line stays on the screen for this many generations.
 const generations_of_mourning = 3
 
-// What a visitor can open over the display.
-pub type Page = explanation
+// What a visitor can open. A trace has the place of the living person who's highlighted, and is
+// only a message if the history is too long to trace.
+pub type Page = explanation | trace(Place)
 
 pub type App {
   pub readonly world: World,
@@ -39,6 +40,10 @@ pub type App {
   // The clock never runs past the end of a generation, which would then last for ever.
   claim @age < ticks_per_generation
 
+pub spec fn differ_only_in_page(one: App, other: App) -> Bool {
+  identical(one, App { ..other, page: one.page })
+}
+
 pub fn App.new(seed: u64) -> App {
   var rng = random.new(seed)
   App { world: World.new(rng.next()), chosen: rng.below(population), rng }
@@ -49,6 +54,11 @@ pub fn App.start_over(edit self) { self = App.new(@rng.next()) }
 pub fn App.toggle_running(edit self) { @is_running = not @is_running }
 
 pub fn App.toggle_crossing(edit self, crossing: Crossing) { @world.toggle(crossing) }
+
+// The person who's being traced, if anybody is.
+pub fn App.highlighted(self) -> Place? {
+  if @page is some(:trace(place)) and @world.pedigree is not none { place } else { none }
+}
 
 pub fn App.on_any_key(edit self) { @idle = 0s }
 

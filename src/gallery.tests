@@ -34,6 +34,20 @@ test "without --exhibit, q is offered, and q, Ctrl-C and Ctrl-Z leave the screen
   })
 }
 
+test "Ctrl-C closes a trace, and ends the program only without --exhibit" with scenarios {
+  (arguments, exit_code) = each(("--exhibit --seed 5", none), ("--seed 5", some(130)))
+  scenarios.run(main.main, autostart: false, () => {
+    program = start_command(arguments, has_terminal: true)
+    press(program, "", until: "t trace")
+    press(program, "nnnt", until: "closes the trace")
+    program.type_text("\x03")
+    expect program.wait_for_exit(1s) == exit_code
+    if exit_code is none {
+      expect screen_of(program).contains("Space play") and not has_left(program)
+    }
+  })
+}
+
 test "with --exhibit, only a signal ends it, even after it has started over" with scenarios {
   arguments = each("--exhibit --seed 5", "--exhibit")
   scenarios.run(main.main, autostart: false, () => {
@@ -72,7 +86,7 @@ test "with --exhibit, a window that's too small has no way out" with scenarios {
 test "with --exhibit, no byte that a key sends leaves the screen, with or without Alt"
     with scenarios {
   (columns, rows) = each((80, 24), (60, 20), (1, 1))
-  before = each("", "?", "\x1b")
+  before = each("", "?", "t", "\x1b")
   scenarios.run(main.main, autostart: false, () => {
     program = start_command("--exhibit", has_terminal: true)
     press(program, "", until: "Generation 0")

@@ -126,6 +126,9 @@ fn Layout.figure(self, exhibit: App, place: Place) -> Figure {
       and is_reachable(island_of(place), voyage.to, exhibit.world.seas)
   }
 
+  // During a trace, everyone is at home, where the highlight can reach them.
+  claim if exhibit.highlighted() is not none { result.voyage is none }
+
   voyage = voyage_under_way(exhibit, place)
   cell = if voyage is some(sailing) { @boat_cell(sailing, exhibit.age) } else { @cell_of(place) }
   Figure { cell, kin: kinship(exhibit.world.living.people[place], exhibit.chosen), voyage }
@@ -142,6 +145,8 @@ pub fn draw(edit frame: Frame, exhibit: App) {
     Figure { cell, kin, voyage } = layout.figure(exhibit, place)
     if voyage is some(sailing) {
       draw_boat(edit frame, cell, sailing, kin)
+    } else if exhibit.highlighted() == place {
+      draw_highlighted(edit frame, cell, kin)
     } else {
       frame.put(cell.0, cell.1, kin.mark, ink(kin.color, palette.grass))
     }
@@ -149,9 +154,16 @@ pub fn draw(edit frame: Frame, exhibit: App) {
 }
 
 fn voyage_under_way(exhibit: App, place: Place) -> Voyage? {
-  if exhibit.age < sailing_age { return none }
+  if exhibit.age < sailing_age or exhibit.highlighted() is not none { return none }
   voyage = try exhibit.world.living.voyages.first_where(planned => planned.traveler == place)
   if exhibit.world.seas[voyage.crossing()] { voyage } else { none }
+}
+
+// The brackets go in the gaps between people.
+fn draw_highlighted(edit frame: Frame, cell: (Int, Int), kin: Kinship) {
+  frame.put(cell.0 - 1, cell.1, "[", bold(palette.white, palette.grass))
+  frame.append(kin.mark, tui.Style { ..ink(kin.color, palette.grass), reverse: true })
+  frame.append("]", bold(palette.white, palette.grass))
 }
 
 fn draw_boat(edit frame: Frame, cell: (Int, Int), voyage: Voyage, kin: Kinship) {

@@ -4,18 +4,23 @@ import extra/tui { Run }
 import ./about
 import ./app { App }
 import ./chart
+import ./highlight
 import ./islands
 import ./news
 import ./palette { bold, ink }
 import ./panel
 import ./roll
 import ./sea_map
+import ./trace_page
 
 const min_columns = 80
 const min_rows = 24
 
 // With this many rows, the panel is double-spaced and the chart is twice as tall.
 const roomy_rows = 38
+
+// The roll with its legend, the banner, a blank row and the line of news.
+const rows_around_panel = roll.rows + 5
 
 const years_per_generation = 25
 
@@ -45,12 +50,13 @@ pub fn show(edit exhibit: App, can_quit: Bool) {
 fn handle_keys(edit exhibit: App, is_too_small: Bool, can_quit: Bool) {
   ui.intercept_keys(event => {
     exhibit.on_any_key()
-    had_page = exhibit.page.take() is not none
+    had_page = exhibit.page is not none
+    press_on_page(edit exhibit, if is_too_small { none } else { arrow_of(event) })
 
     // If these were passed on, term_ui would end or suspend the program.
     if not can_quit and event is :key(:char('c' | 'z'), :ctrl) { return true }
 
-    // The key that closes a page in view does nothing else, but Ctrl-C and the like still work.
+    // A key that goes to a page in view does nothing else, but Ctrl-C and the like still work.
     had_page and not is_too_small and event is :key(_, :plain)
   })
 
@@ -65,8 +71,35 @@ fn handle_keys(edit exhibit: App, is_too_small: Bool, can_quit: Bool) {
   if ui.is_pressed(:char(' ')) or ui.is_pressed(:enter) { exhibit.toggle_running() }
   if is_letter_pressed('n') { exhibit.next_generation() }
   if is_letter_pressed('r') { exhibit.start_over() }
+  if is_letter_pressed('t') { open_trace(edit exhibit) }
   if ui.is_pressed(:char('?')) or is_letter_pressed('h') { exhibit.page = :explanation }
   if can_quit and is_letter_pressed('q') { ui.quit() }
+}
+
+table arrow_of(event: tui.Event) -> roll.Direction? {
+  :key(:left, _)  => :left
+  :key(:right, _) => :right
+  :key(:up, _)    => :up
+  :key(:down, _)  => :down
+  else            => none
+}
+
+fn open_trace(edit exhibit: App) {
+  // Tracing changes nothing else: not the history, the seas, the founder or the clock.
+  claim app.differ_only_in_page(exhibit, old exhibit)
+
+  exhibit.page = :trace(highlight.start(exhibit.world.living.people, exhibit.chosen))
+}
+
+// An arrow moves a trace's highlight. Otherwise a key closes whichever page is open.
+fn press_on_page(edit exhibit: App, arrow: roll.Direction?) {
+  claim app.differ_only_in_page(exhibit, old exhibit)
+
+  exhibit.page = if exhibit.page is some(:trace(place)) and arrow is some(direction) {
+    :trace(highlight.neighbor(place, direction))
+  } else {
+    none
+  }
 }
 
 // Somebody may have left Caps Lock on.
@@ -78,12 +111,26 @@ fn screen(exhibit: App, rows: Size, can_quit: Bool) {
   title(exhibit)
   ui.canvas((edit frame) => sea_map.draw(edit frame, exhibit))
   ui.canvas(height: :fixed(1), (edit frame) => sea_map.draw_labels(edit frame, exhibit.world.seas))
+
+  // A trace takes just the rows of what it replaces, so that the map doesn't move.
+  panel_rows = panel.rows * if rows >= roomy_rows { 2 } else { 1 }
+  ui.column(height: :fixed(rows_around_panel + panel_rows), () => {
+    if exhibit.page is some(:trace(place)) {
+      trace_page.show(exhibit.world, exhibit.chosen, place)
+    } else {
+      founders(exhibit, panel_rows)
+    }
+  })
+
+  key_line(exhibit, can_quit)
+}
+
+fn founders(exhibit: App, panel_rows: Size) {
   ui.canvas(height: :fixed(roll.rows + 1), (edit frame) => roll.draw(edit frame, exhibit))
   banner(news.banner(exhibit.world, exhibit.chosen, exhibit.is_running))
   ui.label("")
-  details(exhibit, panel.rows * if rows >= roomy_rows { 2 } else { 1 })
+  details(exhibit, panel_rows)
   ui.label(news.bulletin(exhibit.world), style: ink(palette.sky), align: :center)
-  key_line(exhibit, can_quit)
 }
 
 fn title(exhibit: App) {
@@ -120,21 +167,34 @@ fn banner(shown: news.Banner) {
   })
 }
 
-fn key_line(exhibit: App, can_quit: Bool) {
+// The keys that work now, and what each does.
+fn offered_keys(exhibit: App, can_quit: Bool) -> List<(Str, Str)> {
+  if exhibit.highlighted() is not none {
+    return [("←↑↓→", "choose a person"), ("Any other key", "closes the trace")]
+  }
+
+  if exhibit.page is some(:trace(_)) { return [("Any key but an arrow", "closes this message")] }
+
+  // With q, these take all of 80 columns.
   var keys: List<(Str, Str)> = [
     ("←↑↓→", "founder"),
     ("1-4", "seas"),
     ("Space", if exhibit.is_running { "pause" } else { "play " }),
     ("n", "next"),
     ("r", "restart"),
+    ("t", "trace"),
     ("?", "about"),
   ]
   if can_quit { keys.push(("q", "quit")) }
+  keys
+}
 
+fn key_line(exhibit: App, can_quit: Bool) {
   var runs = List<Run>()
-  for (key, action) in keys {
-    runs.push(Run { text: " {key}", style: bold(palette.white, palette.slate) })
-    runs.push(Run { text: " {action} ", style: ink(palette.gray, palette.slate) })
+  for (key, action) in offered_keys(exhibit, can_quit) {
+    gap = if runs.is_empty() { "" } else { "  " }
+    runs.push(Run { text: "{gap}{key}", style: bold(palette.white, palette.slate) })
+    runs.push(Run { text: " {action}", style: ink(palette.gray, palette.slate) })
   }
 
   ui.column(style: ink(palette.gray, palette.slate), () => {

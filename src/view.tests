@@ -241,7 +241,7 @@ test "Space and Enter play and pause, and the bottom line says which they'll do"
   key = each(" ", "\r")
   var visit = Visit.new()
   expect visit.text().lines()[23].trim()
-    == "←↑↓→ founder  1-4 seas  Space play   n next  r restart  ? about  q quit"
+    == "←↑↓→ founder  1-4 seas  Space play   n next  r restart  t trace  ? about  q quit"
   visit.press(key)
   expect visit.exhibit.is_running and visit.text().contains("Space pause")
   visit.press(key)
@@ -264,6 +264,7 @@ test "the explanation gives each mark its meaning and its color" {
   visit.press(each("?", "h", "H"))
   text = visit.text()
   expect text.contains("120 people live on 5 islands")
+    and text.contains("use t to trace a living person")
   expect text.contains("◆ a descendant who carries a piece of the founder's chromosomes")
   expect text.contains("● a descendant who carries none") and text.contains("○ not a descendant")
 
@@ -275,14 +276,14 @@ test "the explanation gives each mark its meaning and its color" {
     == [('◆', palette.pink), ('●', palette.gold), ('○', palette.Kinship.unrelated.color)]
 }
 
-test "in a window that's too small, time goes on and q quits, even if the explanation was asked for" {
-  is_asked_first = each(true, false)
+test "in a window that's too small, time goes on and q quits, even if a page was asked for" {
+  (key, is_asked_first) = (each("?", "t"), each(true, false))
   var visit = Visit.new()
-  visit.press(if is_asked_first { " ?" } else { " " })
+  visit.press(if is_asked_first { " {key}" } else { " " })
   visit.session.resize((60, 20))
   _ = visit.frame()
   for number in 1..=2 {
-    if number > 1 or not is_asked_first { visit.press("?") }
+    if number > 1 or not is_asked_first { visit.press(key) }
     visit.wait(3s)
     expect visit.exhibit.world.number == number and visit.text().contains("press q")
   }
@@ -328,13 +329,13 @@ test "once the first generation is under way, the banner no longer asks for Spac
   expect visit.exhibit.is_running and not visit.text().contains("press Space")
 }
 
-test "in a window that's too small, q quits straight after ?" {
+test "in a window that's too small, q quits straight after ? or t" {
   var visit = Visit.new((60, 20))
-  visit.press("?q")
+  visit.press(each("?q", "tq"))
   expect visit.session.has_quit()
 }
 
-type Step = space | next | restart | explain | sea(islands.Crossing) | wait | resize
+type Step = space | next | restart | explain | trace | sea(islands.Crossing) | wait | resize
 
 // Tries each key that the screen asks for, on a copy of the visit.
 fn Visit.follow_instructions(edit self) {
@@ -349,6 +350,8 @@ fn Visit.follow_instructions(edit self) {
     expect @after("{crossing + 1}").exhibit.world.seas[crossing]
   }
 
+  if text.contains("t trace") { expect @after("t").exhibit.highlighted() is not none }
+  if text.contains("closes the trace") { expect @after("x").exhibit.page is none }
   if text.contains("q quit") or text.contains("q to quit") { expect @after("q").session.has_quit() }
 }
 
@@ -364,6 +367,7 @@ fn Visit.take_step(edit self, step: Step) {
     :next => @press("n")
     :restart => @press("r")
     :explain => @press("?")
+    :trace => @press("t")
     :sea(crossing) => @press("{crossing + 1}")
     :wait => @wait(200ms)
     :resize => @session.resize(if @frame().columns == 80 { (60, 20) } else { (80, 24) })
@@ -477,14 +481,14 @@ test "however a visitor leaves it, time never stands still for over a minute" (s
 test "in a gallery, the line of keys has no q" {
   var visit = Visit.new(can_quit: false)
   expect visit.text().lines()[23].trim()
-    == "←↑↓→ founder  1-4 seas  Space play   n next  r restart  ? about"
+    == "←↑↓→ founder  1-4 seas  Space play   n next  r restart  t trace  ? about"
 }
 
-test "in a gallery, q, Ctrl-C and Ctrl-Z close the explanation, and show that a visitor is there" {
+test "in a gallery, q, Ctrl-C and Ctrl-Z close a page, and show that a visitor is there" {
   key = each("q", "Q", "\x03", "\x1a")
   var visit = Visit.new(can_quit: false)
-  visit.press("n?" + key)
-  expect not visit.text().contains("What am I looking at?")
+  visit.press(each("n?", "nt") + key)
+  expect not visit.text().contains("What am I looking at?") and visit.text().contains("Space play")
   visit.wait(1s)
   visit.press(key)
   visit.wait(1m - app.tick)
@@ -504,4 +508,148 @@ test "whatever came before, a gallery offers no q, and has the same history" (st
     expect not gallery.after("qQ").session.has_quit()
     if gallery.frame().columns == 80 { expect text.lines()[..23] == home.text().lines()[..23] }
   }
+}
+
+// The column and row of the one person who's highlighted on the map, at 80 by 24.
+fn Visit.highlight(edit self) -> (Int, Int) {
+  screen = Cells.of(@frame())
+  [one] = screen.with_marks("○●◆").filter(found => found.style.reverse) else panic("not just one")
+  expect screen.at(one.column - 1, one.row).mark == '['
+  expect screen.at(one.column + 1, one.row).mark == ']'
+  (one.column, one.row)
+}
+
+// The left of each island's top row.
+const aru = (6, 2)
+const bolo = (22, 3)
+const dunu = (54, 3)
+const eleth = (70, 2)
+
+fn Visit.says(edit self, words: Str) -> Bool { @text().contains(words) }
+
+fn Visit.tracing(seed: u64, generations: Int) -> Visit {
+  var visit = Visit.new(seed: seed)
+  visit.press("n".repeat(generations) + "t")
+  visit
+}
+
+test "a trace of the founder themselves, which Space closes without beginning the history" {
+  var visit = Visit.new(seed: 5)
+  visit.press(each("t", "T"))
+  expect visit.exhibit.highlighted() == visit.exhibit.chosen and visit.highlight() == (52, 5)
+  expect visit.says("They descend from 1 founder, and carry genes of 1.")
+  expect visit.text().lines()[23].trim() == "←↑↓→ choose a person  Any other key closes the trace"
+  visit.press(" ")
+  expect visit.says("press Space to find out") and not visit.exhibit.is_running
+}
+
+test "a trace of somebody on the next island, and of their neighbor who isn't a descendant" {
+  var visit = Visit.tracing(5, 4)
+  expect visit.highlight() == eleth
+  expect visit.says("They descend from 16 founders, and carry genes of 7.")
+  visit.press(right)
+  expect visit.highlight() == (72, 2)
+  expect visit.says("[○] This person doesn't descend from Adun of Dunu.")
+  expect visit.says("They descend from 14 founders, and carry genes of 7.")
+}
+
+test "a trace starts on the farthest island, and the arrows cross the seas" {
+  var visit = Visit.tracing(5, 17)
+  expect visit.highlight() == aru and visit.says("from 84 founders, and carry genes of 17.")
+  visit.press(right.repeat(13))
+  expect visit.highlight() == (72, 2) and visit.says("from 64 founders, and carry genes of 20.")
+}
+
+test "tracing a line that has ended changes neither the founder, the seas nor the history" {
+  var visit = Visit.new(seed: 5)
+  visit.press("n".repeat(17) + right.repeat(3))
+  expect visit.says("The line of Gilun of Dunu has ended")
+  visit.press("t")
+  expect visit.highlight() == dunu and visit.says("doesn't descend from Gilun of Dunu.")
+  expect visit.says("from 64 founders, and carry genes of 20.")
+  visit.press(down + right + right + up + left + "1")
+  expect visit.says("The line of Gilun of Dunu has ended") and not visit.says("closed")
+  visit.press(left.repeat(3) + "n".repeat(13))
+  expect visit.says("Adun of Dunu") and visit.says("Their genes live on in 8 people.")
+  expect visit.says("Have sailed 119 of")
+}
+
+test "after generation 200 the history is too long to trace, until it starts over" {
+  var visit = Visit.tracing(5, 200)
+  expect visit.highlight() == aru and visit.says("from 92 founders, and carry genes of 26.")
+  visit.press("xn t")
+  expect visit.says("This history is too long to trace.") and not visit.says("[")
+  expect visit.text().lines()[23].trim() == "Any key but an arrow closes this message"
+  message = visit.text()
+  visit.press(right)
+  visit.wait(3s)
+  expect visit.text() == message
+  visit.press("x")
+  expect visit.says("Adun of Dunu")
+  visit.press("rt")
+  expect visit.exhibit.highlighted() == visit.exhibit.chosen and visit.says("from 1 founder,")
+}
+
+test "a trace that's left open closes a minute after the last key, and the history plays" {
+  var visit = Visit.new(seed: 5, can_quit: false)
+  visit.press("nnnt")
+  expect not visit.says("quit") and not visit.text().words().has("q")
+  if each(false, true) {
+    visit.wait(50s)
+    visit.press(right)
+  }
+
+  visit.wait(55s)
+  expect visit.says("Generation 3 ") and visit.says("closes the trace")
+  visit.wait(10s)
+  expect visit.says("Generation 5 ") and visit.says("Space pause")
+}
+
+test "the key that closes a trace does nothing else, and an arrow with Shift doesn't close it" {
+  var visit = Visit.new()
+  visit.press("n ")
+  visit.wait(1s)
+  before = visit.text()
+  visit.press("t\x1b[1;2C")
+  visit.wait(3s)
+  expect visit.says("closes the trace")
+  visit.press(each("n", "r", "q", "t", " ", "\r", "?", "2", "x"))
+  expect visit.text() == before and not visit.session.has_quit()
+}
+
+test "a trace brings the travelers home, and otherwise leaves the map as it is" {
+  var visit = Visit.new(each((80, 24), (103, 31), (150, 44)))
+  visit.press("nn2 ")
+  at_home =
+    Cells.of(visit.frame()).with_marks("○●◆╳").filter(one => one.style.background != palette.night)
+  visit.wait(1s)
+  expect visit.says("«") or visit.text().count("»") > 1
+  visit.press("t")
+  on_map = Cells.of(visit.frame()).with_marks("○●◆╳«»").filter(one => {
+    one.style.background == palette.grass or one.style.background == palette.deep_water
+  })
+
+  expect on_map.map(one => (one.column, one.row, one.mark, one.style.color))
+    == at_home.map(one => (one.column, one.row, one.mark, one.style.color))
+}
+
+test "whenever it's opened, a trace leaves no mark on this history or the next" (
+  seed: u64,
+  steps: [(Step, u8); 8],
+) {
+  set_time_limit(120s)
+  var traced = Visit.new(seed: seed), plain = Visit.new(seed: seed)
+  for (step, arrows) in steps {
+    if plain.exhibit.page is none and plain.frame().columns == 80 {
+      traced.press("t" + [left, right, up, down][arrows % 4].repeat(arrows % 5))
+      traced.wait(200ms)
+      traced.press("n")
+    }
+
+    traced.take_step(step)
+    plain.take_step(step)
+    expect traced.text() == plain.text()
+  }
+
+  expect traced.after("xrnn").text() == plain.after("xrnn").text()
 }
