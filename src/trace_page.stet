@@ -1,7 +1,9 @@
 // What's shown below the map while a living person is traced back to the chosen founder.
 import extra/term_ui as ui
+import ./descent { Member }
 import ./genome { Founder }
 import ./islands { Place, population }
+import ./lanes
 import ./names
 import ./palette { bold, ink }
 import ./pedigree { last_traceable }
@@ -10,12 +12,26 @@ import ./sea_map
 import ./world { World }
 
 pub fn show(world: World, founder: Founder, place: Place) {
-  if world.pedigree is none { return show_refusal() }
-
+  past = world.pedigree else return show_refusal()
   someone = world.living.people[place]
   name = names.founder_in_full(founder)
-  verb = if someone.descends_from(founder) { "descends" } else { "doesn't descend" }
-  heading(someone, founder, "This person {verb} from {name}.")
+  line = descent.find(past, founder, place)
+    else return heading(someone, founder, "This person doesn't descend from {name}.")
+
+  who = if line.size == 1 {
+    "This is the founder, {name}"
+  } else {
+    "This person descends from {name}"
+  }
+
+  heading(someone, founder, "{who}: {length_of(line)}.")
+  ui.canvas((edit frame) => lanes.draw(edit frame, line, founder))
+}
+
+fn length_of(line: [Member]) -> Text {
+  count = descent.sailors(line).size
+  boats = if count == 0 { "no boats" } else { count.with_noun("boat", "boats") }
+  "{(line.size - 1).with_noun("generation", "generations")} and {boats}"
 }
 
 fn show_refusal() {

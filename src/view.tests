@@ -527,6 +527,22 @@ const eleth = (70, 2)
 
 fn Visit.says(edit self, words: Str) -> Bool { @text().contains(words) }
 
+// The people on the traced line at 80 by 24, with the name of each island that it comes to.
+fn Visit.traced_line(edit self) -> Text {
+  frame = @frame()
+  var line = "", lane = 0
+  for one in Cells.of(frame).with_marks("◆●").filter(found => 13 <= found.row < 18) {
+    if one.row != lane {
+      line.add(" {frame.text().lines()[one.row].words().first() else ""} ")
+    }
+
+    line.push_char(one.mark)
+    lane = one.row
+  }
+
+  line.trim()
+}
+
 fn Visit.tracing(seed: u64, generations: Int) -> Visit {
   var visit = Visit.new(seed: seed)
   visit.press("n".repeat(generations) + "t")
@@ -538,6 +554,7 @@ test "a trace of the founder themselves, which Space closes without beginning th
   visit.press(each("t", "T"))
   expect visit.exhibit.highlighted() == visit.exhibit.chosen and visit.highlight() == (52, 5)
   expect visit.says("They descend from 1 founder, and carry genes of 1.")
+  expect visit.traced_line() == "Dunu ◆" and visit.says("Adun of Dunu: 0 generations and no boats.")
   expect visit.text().lines()[23].trim() == "←↑↓→ choose a person  Any other key closes the trace"
   visit.press(" ")
   expect visit.says("press Space to find out") and not visit.exhibit.is_running
@@ -547,17 +564,39 @@ test "a trace of somebody on the next island, and of their neighbor who isn't a 
   var visit = Visit.tracing(5, 4)
   expect visit.highlight() == eleth
   expect visit.says("They descend from 16 founders, and carry genes of 7.")
+  expect visit.traced_line() == "Dunu ◆◆◆◆ Eleth ●"
+  expect visit.says("[●] This person descends from Adun of Dunu: 4 generations and 1 boat.")
+  expect visit.says("Boat: Dunu to Eleth in generation 3.")
+  expect visit.says("The last carrier of Adun's genes on this line was in generation 3.")
   visit.press(right)
   expect visit.highlight() == (72, 2)
   expect visit.says("[○] This person doesn't descend from Adun of Dunu.")
+    and visit.traced_line() == ""
   expect visit.says("They descend from 14 founders, and carry genes of 7.")
 }
 
 test "a trace starts on the farthest island, and the arrows cross the seas" {
   var visit = Visit.tracing(5, 17)
   expect visit.highlight() == aru and visit.says("from 84 founders, and carry genes of 17.")
+  expect visit.says("17 generations and 3 boats.") and visit.says("this line was in generation 4.")
+
+  // The last boat ties with one in generation 13.
+  expect visit.says("Boats: Dunu to Kesi in generation 7, Kesi to Bolo in 8, Bolo to Aru in 14.")
+  expect visit.traced_line() == "Dunu ◆◆◆◆◆●●● Kesi ● Bolo ●●●●●● Aru ●●●"
   visit.press(right.repeat(13))
   expect visit.highlight() == (72, 2) and visit.says("from 64 founders, and carry genes of 20.")
+  expect visit.traced_line() == "Dunu {"◆".repeat(5)} Eleth {"◆".repeat(13)}"
+  expect visit.says("and 1 boat.") and visit.says("Boat: Dunu to Eleth in generation 4.")
+  expect visit.says("Adun's genes came all the way.")
+}
+
+test "a carrier's line is one that the genes came down, though another has fewer boats" {
+  var visit = Visit.tracing(9, 10)
+  visit.press(up.repeat(5) + left.repeat(24) + right.repeat(3))
+  expect visit.highlight() == bolo and visit.says("from 56 founders, and carry genes of 15.")
+  expect visit.says("descends from Gilo of Bolo: 10 generations and 2 boats.")
+  expect visit.traced_line() == "Bolo ◆◆◆ Kesi ◆◆◆ Bolo ◆◆◆◆◆"
+  expect visit.says("Boats: Bolo to Kesi in generation 2, Kesi to Bolo in 5.")
 }
 
 test "tracing a line that has ended changes neither the founder, the seas nor the history" {
