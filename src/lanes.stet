@@ -18,7 +18,13 @@ pub fn draw(edit frame: Frame, line: [Member], founder: Founder) {
   axis_row = margin + island_count
   legend_row = axis_row + margin + 1
   boats_row = legend_row + 2
-  shown = Route.of(line, frame.columns - 2)
+
+  // The last person's column begins a number of up to three digits.
+  shown = Route.of(line, route.Room {
+    last_column: frame.columns - first_column - 3,
+    rows: frame.rows - boats_row,
+    columns: frame.columns - 2,
+  })
 
   for island in 0..island_count {
     frame.put(1, margin + island, names.island(island), ink(palette.gray))
@@ -28,7 +34,7 @@ pub fn draw(edit frame: Frame, line: [Member], founder: Founder) {
   frame.put(first_column - name.size - 1, margin + island_of(founder), name, bold(palette.white))
   draw_people(edit frame, margin, line, shown.stops)
   draw_generations(edit frame, axis_row, line, shown.stops)
-  draw_legend(edit frame, legend_row)
+  draw_legend(edit frame, legend_row, shown.stops.any(stop => stop.link == :shortened))
   frame.put(1, legend_row + 1, fate_of_genes(line, name), bold(palette.pink))
   for row, words in shown.boats { frame.put(1, boats_row + row, words, ink(palette.sky)) }
 }
@@ -40,7 +46,7 @@ fn draw_people(edit frame: Frame, top: Int, line: [Member], stops: [Stop]) {
     (column, row) = (first_column + stop.column, top + member.birthplace())
     if stop.link is some(link) {
       frame.put(column, row, kin.mark, ink(kin.color))
-      draw_link(edit frame, link, top + line[stops[nth + 1].number].birthplace())
+      draw_link(edit frame, link, top, top + line[stops[nth + 1].number].birthplace())
     } else {
       frame.put(column - 1, row, "[", bold(palette.white))
       frame.append(kin.mark, ink(kin.color))
@@ -50,13 +56,19 @@ fn draw_people(edit frame: Frame, top: Int, line: [Member], stops: [Stop]) {
 }
 
 // Goes on from the person who was just drawn, to the next one's row.
-fn draw_link(edit frame: Frame, link: route.Link, next_row: Int) {
+fn draw_link(edit frame: Frame, link: route.Link, top: Int, next_row: Int) {
   (column, row) = frame.write_position()
   match link {
     :child => frame.append("─", ink(palette.gray))
     :boat => {
       frame.append(if next_row > row { "─»╮" } else { "─»╯" }, bold(palette.sky))
       frame.put(column + 2, next_row, if next_row > row { "╰" } else { "╭" }, bold(palette.sky))
+    }
+    :shortened => frame.append("···", bold(palette.white))
+    :left_out => {
+      frame.append("──", ink(palette.gray))
+      for lane in 0..island_count { frame.put(column + 2, top + lane, "┆", bold(palette.sky)) }
+      frame.put(column + 3, next_row, "──", ink(palette.gray))
     }
   }
 }
@@ -73,11 +85,12 @@ fn draw_generations(edit frame: Frame, row: Int, line: [Member], stops: [Stop]) 
   }
 }
 
-fn draw_legend(edit frame: Frame, row: Int) {
+fn draw_legend(edit frame: Frame, row: Int, is_shortened: Bool) {
   frame.put(1, row, "{Kinship.carrier.mark} carries the genes", ink(Kinship.carrier.color))
   frame.append("  {Kinship.descendant.mark} doesn't", ink(Kinship.descendant.color))
   frame.append("  ─ parent of", ink(palette.gray))
   frame.append("  » boat", ink(palette.sky))
+  if is_shortened { frame.append("  ··· shortened to fit", ink(palette.white)) }
 }
 
 fn fate_of_genes(line: [Member], name: Str) -> Text {

@@ -616,6 +616,8 @@ test "tracing a line that has ended changes neither the founder, the seas nor th
 test "after generation 200 the history is too long to trace, until it starts over" {
   var visit = Visit.tracing(5, 200)
   expect visit.highlight() == aru and visit.says("from 92 founders, and carry genes of 26.")
+  expect visit.says("200 generations and 3 boats.") and visit.says("line was in generation 15.")
+  expect visit.says("●···●") and visit.says("··· shortened to fit")
   visit.press("xn t")
   expect visit.says("This history is too long to trace.") and not visit.says("[")
   expect visit.text().lines()[23].trim() == "Any key but an arrow closes this message"
@@ -627,6 +629,13 @@ test "after generation 200 the history is too long to trace, until it starts ove
   expect visit.says("Adun of Dunu")
   visit.press("rt")
   expect visit.exhibit.highlighted() == visit.exhibit.chosen and visit.says("from 1 founder,")
+}
+
+test "behind closed seas, a long line has no boats" {
+  var visit = Visit.new(seed: 5)
+  visit.press("1234" + "n".repeat(60) + "t")
+  expect visit.highlight() == dunu and visit.says("from 18 founders, and carry genes of 10.")
+  expect visit.says("60 generations and no boats.") and visit.says("line was in generation 7.")
 }
 
 test "a trace that's left open closes a minute after the last key, and the history plays" {
