@@ -50,6 +50,22 @@ spec fn gave_pieces(parent: Place, young: Generation, place: Place, founder: Fou
     or (parent == couple.other and any piece in genome.second { piece.founder == founder })
 }
 
+// Whether a parent may come just before the child in that place, on a line from the founder.
+spec fn can_precede(
+  parent: Place,
+  elders: Generation,
+  young: Generation,
+  place: Place,
+  founder: Founder,
+) -> Bool {
+  (parent == young.parents[place].one or parent == young.parents[place].other)
+    and elders.people[parent].ancestors[founder]
+    and if young.people[place].genome.has_piece_of(founder) {
+      elders.people[parent].genome.has_piece_of(founder)
+        and gave_pieces(parent, young, place, founder)
+    }
+}
+
 // The parent who comes before a descendant on their best line. `scores` are those of the elders.
 fn best_parent(
   young: Generation,
@@ -58,6 +74,9 @@ fn best_parent(
   place: Place,
   founder: Founder,
 ) -> Place {
+  proved require follows(young, elders, all_open) and young.people[place].ancestors[founder]
+  claim can_precede(result, elders, young, place, founder)
+
   (couple, child) = (young.parents[place], young.people[place])
   (can_be_one, can_be_other) = if child.carries(founder) {
     (has_piece_of(child.genome.first, founder), has_piece_of(child.genome.second, founder))
@@ -136,6 +155,16 @@ pub fn find(pedigree: Pedigree, founder: Founder, place: Place) -> List<Member>?
   is_carrier = pedigree.living().people[place].carries(founder)
   var line = List.filled(generations.size, Member { place, is_carrier })
   for number in reverse 1..generations.size {
+    invariant line.size == past.size and line[line.size - 1].place == place
+    invariant every done in number - 1..line.size {
+      someone = past[done].people[line[done].place]
+      someone.ancestors[founder] and line[done].is_carrier == someone.genome.has_piece_of(founder)
+    }
+
+    invariant every done in number..line.size {
+      can_precede(line[done - 1].place, past[done - 1], past[done], line[done].place, founder)
+    }
+
     (young, elders) = (generations[number], generations[number - 1])
     parent = best_parent(young, elders, all_scores[number - 1], line[number].place, founder)
     line[number - 1] = Member { place: parent, is_carrier: elders.people[parent].carries(founder) }
