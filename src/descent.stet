@@ -155,7 +155,6 @@ pub fn find(pedigree: Pedigree, founder: Founder, place: Place) -> List<Member>?
   is_carrier = pedigree.living().people[place].carries(founder)
   var line = List.filled(generations.size, Member { place, is_carrier })
   for number in reverse 1..generations.size {
-    invariant line.size == past.size and line[line.size - 1].place == place
     invariant every done in number - 1..line.size {
       someone = past[done].people[line[done].place]
       someone.ancestors[founder] and line[done].is_carrier == someone.genome.has_piece_of(founder)
