@@ -701,3 +701,29 @@ test "whenever it's opened, a trace leaves no mark on this history or the next" 
 
   expect traced.after("xrnn").text() == plain.after("xrnn").text()
 }
+
+test "the longest trace of the longest name is whole, and can be seen with 16 colors or 256" {
+  var visit = Visit.new(seed: 5)
+  for _ in 0..200 { visit.exhibit.next_generation() }
+  visit.exhibit.chosen = 112
+  visit.press("t")
+  for _ in 0..5 {
+    expect visit.says("descends from Quileth of Eleth: 200 generations") and not visit.says("…")
+    for support in [ColorSupport.ansi16, ColorSupport.ansi256] {
+      for runs in on_terminal(visit.frame(), support).runs() {
+        expect runs.all(run => run.text.is_blank() or run.style.color != run.style.background)
+      }
+    }
+
+    visit.press(right.repeat(3))
+  }
+}
+
+test "a trace can be drawn in a window of any size, or else it closes" (columns: u8, rows: u8) {
+  var visit = Visit.tracing(5, 8)
+  visit.session.resize((Int(columns), Int(rows)))
+  _ = visit.frame()
+  visit.wait(app.tick)
+  expect (visit.exhibit.page is not none) == (columns >= 80 and rows >= 24)
+  expect visit.says("Boat: Dunu to Kesi in generation 7.") == (visit.exhibit.page is not none)
+}
