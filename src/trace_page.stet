@@ -72,9 +72,7 @@ fn heading(someone: Person, founder: Founder, headline: Str) {
       ui.spacer()
     })
 
-    ui.label(
-      "They descend from {founders.with_noun("founder", "founders")}, and carry genes of {carried}.",
-      align: :center,
-    )
+    ancestors = founders.with_noun("founder", "founders")
+    ui.label("They descend from {ancestors}, and carry genes of {carried}.", align: :center)
   })
 }
