@@ -42,7 +42,8 @@
   seed, so that changes the histories that follow.
 - When it starts over by itself, the waits start again, so the new history stands for 30 seconds.
 - The explanation, a trace and the message that the history is too long to trace are pages. Time
-  stands still while one is open, for a minute at most, and the key that closes it does nothing else.
+  stands still while one is open, for a minute at most, and the key that closes it does nothing
+  else.
 - An arrow closes neither a trace nor that message, even with Shift, Ctrl or Alt.
 - A trace's highlight starts on the island with descendants that's farthest from the founder's, the
   western on a tie, on the first descendant as one reads a page. If the line has ended, it starts on
@@ -55,6 +56,8 @@
 - A line that's too long for the window has its longest stretches of one island and one mark
   shortened. If its boats still don't fit, the latest are left out and counted. The words always
   count the whole line.
+- When a minute with no key closes a trace, the exhibit is unattended, so it may leave an ended line
+  at once, as it does after the explanation.
 - A banner that blames a closed sea also says if the founder's genes are gone.
 - With `--exhibit`, q, Ctrl-C and Ctrl-Z are like any other key that has no job: they close a
   page, and count as a visitor's key for the waits. Nothing on the screen offers q.

@@ -27,13 +27,34 @@ goes down, by up to six. The bars beside the chart have the true counts.
 | Space or Enter | Play or pause |
 | n | Go on to the next generation at once |
 | r | Start over, with a new history and every sea open |
+| t | Trace a living person back to the chosen founder |
 | ? or h | Explain the display |
 | q | Quit, except with `--exhibit` |
 
 With no key for 30 seconds, a history that hasn't begun begins by itself, and one that's playing
-moves on from a founder whose line has ended. Neither happens while the explanation is open. With no
-key for a minute, the explanation closes, and a history that was paused plays on from where it
+moves on from a founder whose line has ended. Neither happens while the explanation or a trace is
+open. With no key for a minute, that closes, and a history that was paused plays on from where it
 stands. With no key for 3 minutes, it starts over.
+
+## Tracing
+t stops time, and highlights a living person on the map. The arrows move the highlight, and any
+other key closes the trace. It says how many founders the person descends from and carries genes
+of. For a descendant of the chosen founder, it draws one line of descent, with a person for each
+generation:
+
+    Aru                                              ╭●─●─[●]
+    Bolo                               ╭●─●─●─●─●─●─»╯
+    Kesi                           ╭●─»╯
+    Dunu     Adun ◆─◆─◆─◆─◆─●─●─●─»╯
+    Eleth
+    Generation    0             7   8             14       17
+
+Each » is a boat, dated by the generation of the person who sailed. In a line that's too long for
+the window, ··· stands for more people with the same island and mark, and ┆ for boats that are left
+out. NOTES.md says which line is chosen.
+
+Tracing works up to generation 200, and again after starting over. Remembering that many generations
+takes about 20 MB, which is given back in generation 201.
 
 ## In a gallery
 With `--exhibit`, with or without `--seed`, q, Ctrl-C and Ctrl-Z have no job, and nothing on the
@@ -62,6 +83,17 @@ Of the population:
 - A line that has ended or reached everyone stays that way. The date that's kept for that, or for
   the loss of its genes, is the generation in which it happened.
 
+Of a trace:
+- The history that it looks at starts with the founders, has every generation up to the living one,
+  and is never rewritten. It's kept exactly up to generation 200.
+- A line is found exactly when the person is a descendant. It starts at the founder, ends at that
+  person, and each person on it is a child of the one before.
+- Those on it who count as carriers are exactly those who are. Each of them after the founder got
+  some of the founder's pieces from the person before, so pink never follows gold.
+- The counts of a person's founders, and of those whose genes they carry, are right.
+- Opening a trace, moving its highlight and closing it by a key change nothing else in the exhibit.
+  That such a key goes on to do no other job is only tested.
+
 Of what a visitor is told:
 - The banner's choice of announcement is right for the people alive, and so is a founder's standing
   on the roll. It's "everybody's ancestor" exactly when all descend from the founder, "ended"
@@ -74,6 +106,7 @@ Of what a visitor is told:
   one shore and nowhere beyond. If there's such a sea, one is found.
 - The map's figure for a person is a carrier, a descendant or neither just as that person is. It
   stands between their own island's straits, or else is on their own voyage over an open sea.
+  Nobody is at sea during a trace.
 - The lights for "Genes left" are exactly the founder's pieces that somebody has. The top carrier
   has at least as many as anybody, and the lights for a person are exactly their pieces of that
   founder.
@@ -83,9 +116,9 @@ Of what a visitor is told:
   nearest height that the cells can show without emptying or filling the column.
 - Until the exhibit starts over, a tick of the clock passes one generation at most, and leaves the
   seas alone. Until it's unattended, a tick never changes the founder or the pause.
-- For a minute's ticks with no key, time stands still under the explanation, and a history that has
-  begun stays paused. From then until it starts over, it's playing with the explanation closed, and
-  every tick moves time on.
+- For a minute's ticks with no key, time stands still under the explanation or a trace, and a
+  history that has begun stays paused. From then until it starts over, it's playing with both
+  closed, and every tick moves time on.
 
 ## What's only tested
 The proofs stop at those values. Passing them to the screen, and turning them into words, marks and
@@ -98,6 +131,9 @@ colors, is only tested:
   its heights. That covers the rounding to eighths, and putting the cells together.
 - Which generation each column shows, where boats are at sea, the count of those who have sailed and
   the explanation have tests of their own.
+- That a traced line has the fewest boats, and then the latest last carrier, is compared with a
+  plain model that follows every line. Its drawing, its shortening and its words are read back from
+  the screen, and so are where the highlight starts and how it moves.
 - Nothing is drawn in its background's color, with 16 colors or with 256, and a key that the screen
   asks for does what it says.
 - With `--exhibit`, no key ends or suspends the program, and SIGTERM puts the terminal back. That's
@@ -114,9 +150,12 @@ No rule rests on a check at run time. But it isn't proved that the program never
 and sums keep their guards, and so does the search for a living line when it plays unattended.
 
 ## The files in src/
-- The population: islands, genome, person, generation, line and world, each built on those before.
+- The population: islands, genome, person, generation, line, pedigree and world, each built on those
+  before. descent finds a line in the pedigree.
 - The exhibit: app has the clock and the visitor's choices, and news has the announcements.
 - The screen: view has the layout and the keys, and draws with sea_map, roll, panel, chart and
   about.
+- A trace: highlight chooses the person, trace_page has the heading, route fits the line into the
+  window, and lanes draws it.
 - For tests: cells reads a drawn frame back, with each cell's position and colors, and gallery tries
   to get out of the running program.
