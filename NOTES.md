@@ -1,5 +1,11 @@
 # Notes
 
+## Open question
+- Should b do anything about a closed sea? The ticket gives its boat the westernmost crossing with
+  descendants on just one shore, and doesn't mention closed ones, which rule 6 lets nobody cross. So
+  b takes the westernmost such crossing that's open. If all are closed, it sends nobody and opens
+  none.
+
 ## Rules that must always hold
 1. Every piece of a child's chromosome comes from exactly one parent, at the same position.
 2. Nobody carries a founder's genes without being a descendant.
@@ -19,6 +25,8 @@
     on it is a child of the one before. There's a line exactly when that person is a descendant.
 14. On a traced line, pink never follows gold.
 15. Tracing never changes the history.
+16. Whoever b sends descends from the chosen founder, and nobody is in two boats.
+17. A b that sends nobody never changes the history, and only a visitor's b sends anybody.
 
 ## Other rules that a visitor would notice
 - Generations don't overlap, and each has 24 people on each island. One counts as 25 years.
@@ -31,8 +39,18 @@
   They move for good, before they pair off. Somebody who's picked to sail both ways goes west, so
   boats to the east are very slightly rarer.
 - What counts is whether a crossing is open as the generation ends. Closing it turns its boats back.
+- b's boat takes the westernmost open crossing that has descendants on one shore and none on the
+  other, counting everybody as at home. The sailor is that shore's first descendant, as one reads a
+  page. They settle and are counted like any traveler, and b draws nothing from the seed.
+- Whoever was going to sail that way over that crossing stays at home, and the sailor gives up any
+  voyage of their own. Other boats are unaffected.
+- One boat can be sent in each generation, and it sails on if another founder is chosen. If its sea
+  is closed, it turns back until that's opened. It's still that generation's one boat, and the
+  voyages that it replaced stay given up.
 - The founders have the same names in every history, and a new history chooses one at random.
 - Travelers are shown at home for the first half second of a generation, and then in their boats.
+  b's sailor is in theirs at once: just off the shore until then, and after that as far out as the
+  other boats.
 - If several people tie for "Top carrier", any one of them is shown.
 - The chart goes back 100 generations at most from the living one. A narrow one skips some, but
   never the living one. With NO_COLOR, a cell that has any pink shows only the pink's height.
@@ -59,6 +77,8 @@
 - When a minute with no key closes a trace, the exhibit is unattended, so it may leave an ended line
   at once, as it does after the explanation.
 - A banner that blames a closed sea also says if the founder's genes are gone.
+- Only the banner that counts the family's islands offers b, and just when b would send somebody, so
+  not while the explanation is open. b also works in generation 0, and while a closed sea is blamed.
 - With `--exhibit`, q, Ctrl-C and Ctrl-Z are like any other key that has no job: they close a
   page, and count as a visitor's key for the waits. Nothing on the screen offers q.
 - In a window that's too small, a message replaces the display, any page closes, and time goes on.
