@@ -1,15 +1,8 @@
 // Where the highlight of a trace starts on the map, and how the arrows move it.
 import ./genome { Founder }
-import ./islands { Island, Place, island_count, island_of, island_size, population }
+import ./islands { Island, Place, island_count, island_of, population, reading_order, spot_of }
 import ./person { Person }
 import ./roll { Direction }
-import ./sea_map { spot_of }
-
-// The places on an island as one reads a page.
-fn reading_order(island: Island) -> List<Place> {
-  places: List<Place> = List.filled_by(island_size, nth => island * island_size + nth)
-  places.sorted_by(place => (spot_of(place).1, spot_of(place).0))
-}
 
 // The first descendant on the island that's farthest from the founder's, the western on a tie.
 // If there are none, it's the first person on the founder's island.

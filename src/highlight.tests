@@ -1,6 +1,7 @@
 import extra/tui { Frame }
 import ./app { App }
 import ./cells { Cells, Found }
+import ./sea_map
 
 // Where a visitor sees the person in each place, on a map of this size.
 fn seen(exhibit: App, size: (Int, Int) = (80, 9)) -> List<Found> {

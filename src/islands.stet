@@ -29,6 +29,31 @@ pub fn island_of(place: Place) -> Island {
   place / island_size
 }
 
+const people_in_row = [3, 4, 5, 5, 4, 3]
+pub const rows_of_people = people_in_row.size
+
+type HalfSteps = Int where -4 <= it <= 4
+
+// Where the places are on an island, from west to east: half steps from its middle, and a row.
+const spots = spots_in_rows().sorted()
+
+fn spots_in_rows() -> List<(HalfSteps, Int)> {
+  var found = List<(HalfSteps, Int)>()
+  for row, count in people_in_row {
+    for nth in 0..count { found.push((2 * nth - (count - 1), row)) }
+  }
+
+  found
+}
+
+pub fn spot_of(place: Place) -> (Int, Int) { spots[place % island_size] }
+
+// The places on an island as one reads a page.
+pub fn reading_order(island: Island) -> List<Place> {
+  places: List<Place> = List.filled_by(island_size, nth => island * island_size + nth)
+  places.sorted_by(place => (spot_of(place).1, spot_of(place).0))
+}
+
 // A person's wish to move to the next island, which they get if the crossing is open.
 pub data Voyage { traveler: Place, to: Island } where (to - island_of(traveler)).abs() == 1
 

@@ -10,25 +10,6 @@ import ./names
 import ./palette { Kinship, bold, ink }
 import ./person { Person }
 
-const people_in_row = [3, 4, 5, 5, 4, 3]
-const rows_of_people = people_in_row.size
-
-type HalfSteps = Int where -4 <= it <= 4
-
-// Where the places are on an island, from west to east: half steps from its middle, and a row.
-const spots = spots_in_rows().sorted()
-
-fn spots_in_rows() -> List<(HalfSteps, Int)> {
-  var found = List<(HalfSteps, Int)>()
-  for row, count in people_in_row {
-    for nth in 0..count { found.push((2 * nth - (count - 1), row)) }
-  }
-
-  found
-}
-
-pub fn spot_of(place: Place) -> (Int, Int) { spots[place % island_size] }
-
 // The column of an island's middle, on a screen this wide.
 pub fn middle_column(island: Island, columns: Int) -> Int {
   (2 * island + 1) * columns / (2 * island_count)
@@ -53,13 +34,13 @@ fn Layout.of(frame: Frame) -> Layout {
 
 // The row of an island's northernmost people. Every other island lies a little to the south.
 fn Layout.top_row(self, island: Island) -> Int {
-  height = (rows_of_people - 1) * @step_y + 1
+  height = (islands.rows_of_people - 1) * @step_y + 1
   (@rows - height - @step_y) / 2 + island % 2 * @step_y
 }
 
 fn Layout.cell_of(self, place: Place) -> (Int, Int) {
   island = island_of(place)
-  (half_steps, row) = spot_of(place)
+  (half_steps, row) = islands.spot_of(place)
   column = middle_column(island, @columns) + (half_steps * @step_x).floor_div(2)
   (column, @top_row(island) + row * @step_y)
 }
@@ -77,7 +58,7 @@ fn Layout.boat_cell(self, voyage: Voyage, age: Int) -> (Int, Int) {
 // The color of the ground or the water in half of a cell. An island is an oval with a wavy coast.
 fn Layout.terrain(self, column: Int, half_row: Int) -> Color {
   island = column * island_count / @columns
-  middle = F64(2 * @top_row(island) + (rows_of_people - 1) * @step_y) + 0.5
+  middle = F64(2 * @top_row(island) + (islands.rows_of_people - 1) * @step_y) + 0.5
   x = F64(column - middle_column(island, @columns)) / (2.8 * F64(@step_x))
   y = (F64(half_row) - middle) / (6.3 * F64(@step_y) + 1.0)
   angle = y.atan2(x)
