@@ -12,6 +12,8 @@ pub type Generation {
   pub readonly parents: List<Couple>,
   // Those who will sail before they pair off, if their crossing is open by then.
   pub readonly voyages: List<Voyage>,
+  // The one of those voyages that a visitor sent.
+  pub readonly sent: Voyage? = none,
 }
   claim @people.size == population
   // So few sail that no island is ever left without a couple.
@@ -27,6 +29,15 @@ pub fn Generation.founders(edit rng: Rng) -> Generation {
   var people = List<Person>()
   for place in 0..population { people.push(Person.founder(place)) }
   Generation { people, parents: [], voyages: islands.plan_voyages(edit rng) }
+}
+
+// Adds a visitor's boat, in place of any voyages that clash with it.
+pub fn Generation.send(edit self, boat: Voyage) {
+  require @sent is none
+
+  @voyages.retain(planned => not planned.clashes_with(boat))
+  @voyages.push(boat)
+  @sent = boat
 }
 
 // Whether these are two different people, and both could have got to this island.

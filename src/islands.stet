@@ -61,6 +61,11 @@ pub fn Voyage.crossing(self) -> Crossing { min(island_of(@traveler), @to) }
 
 pub fn Voyage.is_eastward(self) -> Bool { @to > island_of(@traveler) }
 
+// Whether two voyages have the same traveler, or go the same way over the same crossing.
+pub fn Voyage.clashes_with(self, other: Voyage) -> Bool {
+  @traveler == other.traveler or (@crossing() == other.crossing() and @to == other.to)
+}
+
 // Picks those of a generation who want to sail: at most one from each island in each direction.
 pub fn plan_voyages(edit rng: Rng) -> List<Voyage> {
   claim result.size <= 2 * island_count

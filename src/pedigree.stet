@@ -35,3 +35,8 @@ pub fn Pedigree.extended(take self, young: Frozen<Generation>) -> Pedigree? {
   @generations.push(young)
   self
 }
+
+// Replaces the living generation with the same people, who have other voyages.
+pub fn Pedigree.revise_living(edit self, revised: Frozen<Generation>) {
+  @generations[@generations.size - 1] = revised
+}

@@ -1,7 +1,9 @@
 // The islands as time passes: who's alive, which seas are open, and how each founder's line stands.
 import random { Rng }
+import ./boat
 import ./generation { Generation, follows }
-import ./islands { Crossing, Seas, crossing_count, population }
+import ./genome { Founder }
+import ./islands { Crossing, Seas, Voyage, crossing_count, population }
 import ./line { Line, is_true_fate, is_true_tally }
 import ./pedigree { Pedigree }
 
@@ -67,6 +69,17 @@ pub fn World.toggle(edit self, crossing: Crossing) {
   claim identical(self, World { ..old self, seas: @seas })
 
   @seas[crossing] = not @seas[crossing]
+}
+
+// The boat that a visitor could send now for this founder. Each generation has only one.
+pub fn World.boat_for(self, founder: Founder) -> Voyage? {
+  if @living.sent is none { boat.choose(@living.people, founder, @seas) } else { none }
+}
+
+pub fn World.send_boat(edit self, founder: Founder) {
+  voyage = @boat_for(founder) else return
+  @living.edit_value(living => living.send(voyage))
+  if edit @pedigree is some(kept) { kept.revise_living(@living) }
 }
 
 pub fn World.advance(edit self) {

@@ -90,3 +90,75 @@ test "the pedigree has each generation as it lived, until the history is too lon
     expect world.pedigree is none
   }
 }
+
+// A plain model of who's going where after b. `is_descendant` has an item for each place.
+fn voyages_after_b(planned: [Voyage], is_descendant: [Bool], seas: Seas) -> List<Voyage> {
+  family = List.filled_by(120, place => place).filter(place => is_descendant[place])
+  for west in 0..4 {
+    on_shores = family.filter(place => west <= place / 24 <= west + 1)
+    if not seas[west] or Set.of(on_shores.map(place => place / 24)).size != 1 { continue }
+    sailor = on_shores.min_by(place => (islands.spot_of(place).1, place)) else panic("nobody")
+    to = if sailor / 24 == west { west + 1 } else { west }
+    others = planned
+      .filter(one => one.traveler != sailor)
+      .filter(one => (one.traveler / 24, one.to) != (sailor / 24, to))
+    return others + [Voyage { traveler: sailor, to }]
+  }
+
+  copy planned
+}
+
+// In each step a crossing may be opened or closed, a boat is sent, and a generation passes.
+test "a boat is sent as the model says, and its sailor settles and is counted once" (
+  seed: u64,
+  steps: [(Crossing?, Founder); 12],
+) {
+  var world = World.new(seed), family_tree = List<List<Couple>>()
+  for (toggled, founder) in steps {
+    if toggled is some(crossing) { world.toggle(crossing) }
+    is_descendant = descendants_by_family_tree(founder, family_tree)
+    expected = voyages_after_b(world.living.voyages, is_descendant, world.seas)
+    world.send_boat(founder)
+    expect world.living.voyages == expected
+
+    var homes = List.filled_by(120, place => place / 24), travelers = world.travelers
+    for voyage in expected {
+      if not world.seas[min(voyage.traveler / 24, voyage.to)] { continue }
+      homes[voyage.traveler] = voyage.to
+      travelers += 1
+    }
+
+    world.advance()
+    family_tree.push(world.living.parents)
+    expect world.travelers == travelers
+    for place, couple in world.living.parents {
+      expect homes[couple.one] == place / 24 and homes[couple.other] == place / 24
+    }
+  }
+}
+
+test "a generation has one boat, whichever founder the next is for" {
+  var world = World.new(1)
+  world.send_boat(60)
+  voyages = copy world.living.voyages
+  world.send_boat(each(60, 0, 119))
+  expect world.living.voyages == voyages and voyages.has(Voyage { traveler: 60, to: 1 })
+  world.advance()
+  expect world.living.sent is none
+}
+
+test "sending a boat draws nothing from the seed" {
+  var world = World.new(1), untouched = World.new(1)
+  world.send_boat(60)
+  expect world.living.sent is not none and world.rng.next() == untouched.rng.next()
+}
+
+test "a boat can be sent when the history is too long to trace" {
+  var world = World.new(1)
+  world.toggle(0)
+  for _ in 0..201 { world.advance() }
+  world.toggle(0)
+  founder = world.living.people[0].ancestors.find(true) else panic("no ancestors")
+  world.send_boat(founder)
+  expect world.living.sent == Voyage { traveler: 4, to: 1 } and world.pedigree is none
+}
