@@ -55,6 +55,8 @@ pub fn App.toggle_running(edit self) { @is_running = not @is_running }
 
 pub fn App.toggle_crossing(edit self, crossing: Crossing) { @world.toggle(crossing) }
 
+pub fn App.send_boat(edit self) { @world.send_boat(@chosen) }
+
 // The person who's being traced, if anybody is.
 pub fn App.highlighted(self) -> Place? {
   if @page is some(:trace(place)) and @world.pedigree is not none { place } else { none }

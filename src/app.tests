@@ -113,3 +113,11 @@ test "each new start has another history, and a founder chosen at random" {
 
   expect homes.size == 5 and histories.size == 30
 }
+
+test "unattended, it never sends a boat" {
+  var exhibit = App.new(5)
+  for _ in 0..4m.ms() / tick.ms() {
+    exhibit.on_tick()
+    expect exhibit.world.living.sent is none
+  }
+}

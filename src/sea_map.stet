@@ -19,7 +19,8 @@ fn strait_column(crossing: Crossing, columns: Int) -> Int {
   (crossing + 1) * columns / island_count
 }
 
-// The age at which travelers put to sea. Until then they're shown at home.
+// The age at which travelers put to sea. Until then they're shown at home, except that a boat
+// which a visitor sent waits just off the shore.
 const sailing_age = 5
 
 // The size of the map, and the columns and rows from one person to the next.
@@ -50,7 +51,8 @@ fn Layout.boat_cell(self, voyage: Voyage, age: Int) -> (Int, Int) {
   crossing = voyage.crossing()
   west = middle_column(crossing, @columns) + 3 * @step_x
   east = middle_column(crossing + 1, @columns) - 3 * @step_x - 1
-  sailed = (east - west + 1) * (age - sailing_age) / (app.ticks_per_generation - sailing_age)
+  at_sea = max(age - sailing_age, 0)
+  sailed = (east - west + 1) * at_sea / (app.ticks_per_generation - sailing_age)
   row = @top_row(0) + 3 * @step_y
   if voyage.is_eastward() { (west + sailed, row - 1) } else { (east - sailed, row) }
 }
@@ -135,8 +137,9 @@ pub fn draw(edit frame: Frame, exhibit: App) {
 }
 
 fn voyage_under_way(exhibit: App, place: Place) -> Voyage? {
-  if exhibit.age < sailing_age or exhibit.highlighted() is not none { return none }
+  if exhibit.highlighted() is not none { return none }
   voyage = try exhibit.world.living.voyages.first_where(planned => planned.traveler == place)
+  if exhibit.age < sailing_age and exhibit.world.living.sent != voyage { return none }
   if exhibit.world.seas[voyage.crossing()] { voyage } else { none }
 }
 

@@ -48,6 +48,27 @@ test "the boats that are seen are the travelers who arrive" (seed: u64, closed: 
   expect exhibit.world.travelers == seen
 }
 
+test "a sent boat is seen at once, and hides nobody, nor puts anybody else to sea early" {
+  size = each(sizes)
+  var exhibit = App.new(u64(each(1..4))), sent = 0
+  exhibit.toggle_running()
+  for _ in 0..8 {
+    exhibit.choose_largest_family()
+    exhibit.send_boat()
+    voyages = copy exhibit.world.living.voyages
+    early = if exhibit.world.living.sent is none { 0 } else { 1 }
+    sent += early
+    for age in 0..app.ticks_per_generation {
+      people = cells_of(exhibit, size).with_marks("○●◆")
+      afloat = people.count(one => one.style.background == palette.deep_water)
+      expect people.size == 120 and afloat == if age < 5 { early } else { voyages.size }
+      exhibit.on_tick()
+    }
+  }
+
+  expect sent > 0
+}
+
 test "closing the seas turns back the boats that are under way" {
   var exhibit = App.new(1)
   exhibit.toggle_running()

@@ -69,6 +69,7 @@ fn handle_keys(edit exhibit: App, is_too_small: Bool, can_quit: Bool) {
   }
 
   if ui.is_pressed(:char(' ')) or ui.is_pressed(:enter) { exhibit.toggle_running() }
+  if is_letter_pressed('b') { exhibit.send_boat() }
   if is_letter_pressed('n') { exhibit.next_generation() }
   if is_letter_pressed('r') { exhibit.start_over() }
   if is_letter_pressed('t') { open_trace(edit exhibit) }

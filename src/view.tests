@@ -335,7 +335,7 @@ test "in a window that's too small, q quits straight after ? or t" {
   expect visit.session.has_quit()
 }
 
-type Step = space | next | restart | explain | trace | sea(islands.Crossing) | wait | resize
+type Step = space | next | boat | restart | explain | trace | sea(islands.Crossing) | wait | resize
 
 // Tries each key that the screen asks for, on a copy of the visit.
 fn Visit.follow_instructions(edit self) {
@@ -365,6 +365,7 @@ fn Visit.take_step(edit self, step: Step) {
   match step {
     :space => @press(" ")
     :next => @press("n")
+    :boat => @press("b")
     :restart => @press("r")
     :explain => @press("?")
     :trace => @press("t")
@@ -726,4 +727,124 @@ test "a trace can be drawn in a window of any size, or else it closes" (columns:
   visit.wait(app.tick)
   expect (visit.exhibit.page is not none) == (columns >= 80 and rows >= 24)
   expect visit.says("Boat: Dunu to Kesi in generation 7.") == (visit.exhibit.page is not none)
+}
+
+// How many descendants are standing on each island at 80 by 24, from Aru to Eleth.
+fn Visit.family(edit self) -> List<Int> {
+  ashore = Cells.of(@frame()).with_marks("●◆").filter(one => one.style.background == palette.grass)
+  List.filled_by(5, island => ashore.count(one => one.column / 16 == island))
+}
+
+// The column of each boat with a carrier aboard, at 80 by 24, and the boat as it's drawn.
+fn Visit.pink_boats(edit self) -> List<(Int, Text)> {
+  screen = Cells.of(@frame())
+  aboard = screen.with_marks("◆").filter(one => one.style == bold(palette.pink, palette.deep_water))
+  aboard.map(one => {
+    is_eastward = screen.at(one.column + 1, one.row).mark == '»'
+    expect is_eastward or screen.at(one.column - 1, one.row).mark == '«'
+    (one.column, if is_eastward { Text("◆»") } else { Text("«◆") })
+  })
+}
+
+fn Visit.mark_at(edit self, cell: (Int, Int)) -> Char { Cells.of(@frame()).at(cell.0, cell.1).mark }
+
+fn Visit.after_keys(seed: u64, keys: Str) -> Visit {
+  var visit = Visit.new(seed: seed)
+  visit.press(keys)
+  visit
+}
+
+test "b puts the founder in a boat at once, and their children are born on the next island" {
+  var visit = Visit.after_keys(5, "b")
+  expect visit.pink_boats() == [(50, "«◆")] and visit.family() == [0, 0, 0, 0, 0]
+  expect visit.says("Generation 0 ") and visit.says("Space play")
+  visit.press("n")
+  expect visit.family() == [0, 0, 2, 0, 0] and visit.has_bars(2, 2) and visit.says("sailed 6 of")
+  visit.press("t")
+  expect visit.says("and 1 boat.") and visit.says("Boat: Dunu to Kesi in generation 0.")
+}
+
+test "B sends the first descendant on the shore, and whoever was going that way stays at home" {
+  var visit = Visit.after_keys(5, "nn")
+  expect visit.mark_at((58, 5)) == '◆' and visit.after("n").says("sailed 14 of")
+  visit.press("B")
+  expect visit.mark_at((58, 5)) == ' ' and visit.pink_boats() == [(50, "«◆")]
+  visit.press("n")
+  expect visit.family() == [0, 0, 4, 3, 0] and visit.has_bars(7, 6) and visit.says("sailed 14 of")
+}
+
+test "a sailor who was going to sail the other way gives that up" {
+  var visit = Visit.after_keys(15, "n")
+  expect visit.exhibit.world.living.voyages.has(islands.Voyage { traveler: 71, to: 3 })
+  expect visit.mark_at((44, 5)) == '◆'
+  visit.press("b")
+  expect visit.mark_at((44, 5)) == ' ' and visit.pink_boats() == [(34, "«◆")]
+  visit.press("n")
+  expect visit.says("Adi of Kesi") and visit.family() == [0, 3, 6, 0, 0]
+  expect visit.has_bars(9, 7) and visit.says("sailed 4 of")
+}
+
+test "a sailor may have no children" {
+  var visit = Visit.after_keys(5, "nnnnbn")
+  expect visit.family() == [0, 0, 0, 21, 4] and visit.says("sailed 25 of")
+  expect visit.says("The family lives on 2 islands")
+}
+
+test "a boat sails on if another founder is chosen, and no second one is sent" {
+  expect Visit.after_keys(5, "b{right}b{left}n").text() == Visit.after_keys(5, "bn").text()
+}
+
+test "a boat in each generation takes the family to every island" {
+  var visit = Visit.after_keys(5, "bn".repeat(9))
+  expect visit.family() == [20, 24, 5, 6, 1] and visit.says("sailed 45 of")
+  expect visit.says("The family lives on every island, but its founder's genes are gone.")
+}
+
+test "neither everybody's ancestor nor a line that has ended sends anybody" {
+  var visit = Visit.after_keys(5, "n".repeat(17) + "b")
+  expect visit.says("Adun of Dunu is everybody's ancestor")
+  visit.press(right.repeat(3) + "b")
+  expect visit.says("The line of Gilun of Dunu has ended")
+    and visit.exhibit.world.living.sent is none
+  visit.press(left.repeat(3) + "n".repeat(13))
+  expect visit.says("Their genes live on in 8 people.") and visit.says("sailed 119 of")
+}
+
+test "on an open page, b only closes it" {
+  var visit = Visit.after_keys(5, "?btbn")
+  expect visit.family() == [0, 0, 0, 2, 0] and visit.says("sailed 5 of")
+}
+
+test "b takes the other crossing if one is closed, and sends nobody if both are" {
+  expect Visit.after_keys(5, "3b").pink_boats() == [(62, "◆»")]
+  expect Visit.after_keys(5, "34b34nnn").text() == Visit.after_keys(5, "nnn").text()
+
+  // A b that sent nobody hasn't used up the generation's boat.
+  expect Visit.after_keys(5, "34b3b").pink_boats() == [(50, "«◆")]
+}
+
+test "closing its sea turns a sent boat back, until the sea is opened again" {
+  var visit = Visit.after_keys(5, "b3b")
+  expect visit.pink_boats().is_empty() and visit.family() == [0, 0, 0, 1, 0]
+  expect visit.after("n").family()[2] == 0
+  expect visit.after("3n").text() == Visit.after_keys(5, "bn").text()
+}
+
+test "a trace brings a sent boat's sailor home, and they sail on when it closes" {
+  var visit = Visit.after_keys(5, "bt")
+  expect visit.highlight() == (52, 5) and visit.pink_boats().is_empty()
+  visit.press("x")
+  expect visit.pink_boats() == [(50, "«◆")]
+}
+
+test "while it plays, b leaves the clock alone, and the boat lands as the generation ends" {
+  wait = each(0s, 400ms, 1s, 2400ms)
+  var visit = Visit.after_keys(5, " ")
+  visit.wait(wait)
+  visit.press("b")
+  expect visit.pink_boats().size == 1 and visit.says("Space pause")
+  visit.wait(2400ms - wait)
+  expect visit.pink_boats() == [(47, "«◆")] and visit.says("Generation 0 ")
+  visit.wait(100ms)
+  expect visit.family() == [0, 0, 2, 0, 0] and visit.says("sailed 6 of")
 }
