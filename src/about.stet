@@ -32,8 +32,9 @@ fn explanation() {
       + "fading takes longer."
   )
   ui.text(
-    "Close a sea with 1 to 4, and open it later. One boat can be enough. To see how, use t to "
-      + "trace a living person back to the founder."
+    "Close a sea with 1 to 4, and open it later. One boat can be enough, and b sends one of the "
+      + "family to a new island. To see how it spread, use t to trace a living person back to the "
+      + "founder."
   )
   ui.label("Press any key", style: ink(palette.gray, palette.slate), align: :center)
 }

@@ -28,7 +28,7 @@ pub fn announcement(world: World, founder: Founder) -> Announcement {
 // The two lines of the banner.
 pub data Banner { kind: Announcement, headline: Text, detail: Text }
 
-pub fn banner(world: World, founder: Founder, is_running: Bool) -> Banner {
+pub fn banner(world: World, founder: Founder, is_running: Bool, has_page: Bool = false) -> Banner {
   claim result.kind == announcement(world, founder)
 
   kind = announcement(world, founder)
@@ -44,7 +44,7 @@ pub fn banner(world: World, founder: Founder, is_running: Bool) -> Banner {
         "Choose a founder with the arrow keys, and press Space to find out."
       },
     )
-    :spreading => progress(world, founder)
+    :spreading => progress(world, founder, has_page)
     :ended => (
       "The line of {name} has ended",
       "Since generation {family.since}, nobody alive descends from them. Choose another founder.",
@@ -101,7 +101,7 @@ fn barrier(world: World, reached: [Bool]) -> Crossing? {
 }
 
 // The headline and the detail for a family that's still spreading.
-fn progress(world: World, founder: Founder) -> (Text, Text) {
+fn progress(world: World, founder: Founder, has_page: Bool) -> (Text, Text) {
   following = "Following {names.founder_in_full(founder)}"
   has_lost_genes = world.lines[founder].tally.carriers == 0
   reached = List.filled_by(island_count, island => is_reached(world, founder, island))
@@ -114,7 +114,17 @@ fn progress(world: World, founder: Founder) -> (Text, Text) {
   count = reached.count(is_there => is_there)
   extent = if count == island_count { "every island" } else { count.with_noun("island", "islands") }
   genes = if has_lost_genes { ", but its founder's genes are gone" } else { "" }
-  (following, "The family lives on {extent}{genes}.")
+
+  // While a page is open, b would only close it.
+  can_send = not has_page and world.boat_for(founder) is not none
+  (following, "The family lives on {extent}{genes}.{boat_offer(can_send, has_lost_genes)}")
+}
+
+// With the genes, even the shorter offer takes the line to all of 80 columns.
+table boat_offer(can_send: Bool, has_lost_genes: Bool) -> Str {
+  false | _     => ""
+  true  | false => " Press b to send a boat."
+  true  | true  => " b sends a boat."
 }
 
 spec fn has_fate(world: World, founder: Int, fate: Fate) -> Bool {

@@ -119,7 +119,7 @@ fn Sighting.of(world: World, founder: Founder) -> Sighting {
 }
 
 // A plain model of the banner's second line. `past` has a sighting for each generation so far.
-fn detail_from(past: [Sighting], seas: Seas, is_running: Bool) -> Text {
+fn detail_from(past: [Sighting], seas: Seas, is_running: Bool, has_sent: Bool) -> Text {
   now = past[past.size - 1]
   if past.size == 1 and is_running {
     return "The founders are pairing off. Choose another with the arrow keys at any time."
@@ -152,7 +152,10 @@ fn detail_from(past: [Sighting], seas: Seas, is_running: Bool) -> Text {
 
   extent = ["1 island", "2 islands", "3 islands", "4 islands", "every island"][now.homes.size - 1]
   genes = if now.carriers == 0 { ", but its founder's genes are gone" } else { "" }
-  "The family lives on {extent}{genes}."
+  can_send = not has_sent
+    and [0, 1, 2, 3].any(west => seas[west] and now.homes.has(west) != now.homes.has(west + 1))
+  offer = if now.carriers == 0 { " b sends a boat." } else { " Press b to send a boat." }
+  "The family lives on {extent}{genes}.{if can_send { offer } else { "" }}"
 }
 
 // A plain model of the line of news. `pasts` has each founder's sightings.
@@ -179,17 +182,20 @@ fn bulletin_from(pasts: [List<Sighting>]) -> Text {
   "Of 120 founders' lines, {totals[0]} reached everyone and {totals[1]} ended."
 }
 
-// In each step a crossing may be opened or closed. It returns all that was said.
-fn compare_with_models(seed: u64, steps: [Crossing?]) -> Set<Text> {
+// In each step a crossing may be opened or closed, and b may be pressed for a founder. It returns
+// all that was said.
+fn compare_with_models(seed: u64, steps: [(Crossing?, Founder?)]) -> Set<Text> {
   var world = World.new(seed), pasts = List.filled(population, List<Sighting>())
   var said = Set<Text>()
-  for step in steps {
-    if step is some(crossing) { world.toggle(crossing) }
+  for (toggled, sender) in steps {
+    if toggled is some(crossing) { world.toggle(crossing) }
+    if sender is some(founder) { world.send_boat(founder) }
+    has_sent = world.living.sent is not none
     for founder in 0..population {
       pasts[founder].push(Sighting.of(world, founder))
       for is_running in [false, true] {
         detail = banner(world, founder, is_running).detail
-        expect detail == detail_from(pasts[founder], world.seas, is_running)
+        expect detail == detail_from(pasts[founder], world.seas, is_running, has_sent)
         said.add(detail)
       }
     }
@@ -205,7 +211,7 @@ fn compare_with_models(seed: u64, steps: [Crossing?]) -> Set<Text> {
 test "every number and date in the news is what looking at the people shows" {
   var said = Set<Text>()
   for seed in 1..4 {
-    said.add_all(compare_with_models(u64(seed), List.filled(50, none)))
+    said.add_all(compare_with_models(u64(seed), List.filled(50, (none, none))))
   }
 
   // These histories have to reach the rarer wordings, or they'd go unchecked.
@@ -213,13 +219,17 @@ test "every number and date in the news is what looking at the people shows" {
     expect said.any(text => text.contains(words))
   }
 
+  expect said.has("The family lives on 2 islands. Press b to send a boat.")
+  expect said.has(
+    "The family lives on 4 islands, but its founder's genes are gone. b sends a boat."
+  )
   expect said.any(text => text.starts_with("Line ended"))
   expect said.any(text => text.starts_with("Now everybody's"))
   expect said.any(text => text.starts_with("Of 120") and not text.contains(" 0 "))
   expect said.any(text => text.starts_with("Everyone now"))
 }
 
-test "the news stays true as seas open and close" (seed: u64, steps: [Crossing?; 12]) {
+test "the news stays true as seas open and close" (seed: u64, steps: [(Crossing?, Founder?); 12]) {
   _ = compare_with_models(seed, steps)
 }
 

@@ -128,7 +128,7 @@ fn screen(exhibit: App, rows: Size, can_quit: Bool) {
 
 fn founders(exhibit: App, panel_rows: Size) {
   ui.canvas(height: :fixed(roll.rows + 1), (edit frame) => roll.draw(edit frame, exhibit))
-  banner(news.banner(exhibit.world, exhibit.chosen, exhibit.is_running))
+  banner(news.banner(exhibit.world, exhibit.chosen, exhibit.is_running, exhibit.page is not none))
   ui.label("")
   details(exhibit, panel_rows)
   ui.label(news.bulletin(exhibit.world), style: ink(palette.sky), align: :center)

@@ -265,6 +265,7 @@ test "the explanation gives each mark its meaning and its color" {
   text = visit.text()
   expect text.contains("120 people live on 5 islands")
     and text.contains("use t to trace a living person")
+    and text.contains("b sends one of the family to a new island")
   expect text.contains("◆ a descendant who carries a piece of the founder's chromosomes")
   expect text.contains("● a descendant who carries none") and text.contains("○ not a descendant")
 
@@ -350,9 +351,17 @@ fn Visit.follow_instructions(edit self) {
     expect @after("{crossing + 1}").exhibit.world.seas[crossing]
   }
 
+  if @offers_b() {
+    expect @exhibit.world.living.sent is none and @after("b").exhibit.world.living.sent is not none
+  }
+
   if text.contains("t trace") { expect @after("t").exhibit.highlighted() is not none }
   if text.contains("closes the trace") { expect @after("x").exhibit.page is none }
   if text.contains("q quit") or text.contains("q to quit") { expect @after("q").session.has_quit() }
+}
+
+fn Visit.offers_b(edit self) -> Bool {
+  @says("Press b to send a boat.") or @says("b sends a boat.")
 }
 
 fn Visit.after(self, keys: Str) -> Visit {
@@ -767,7 +776,9 @@ test "b puts the founder in a boat at once, and their children are born on the n
 test "B sends the first descendant on the shore, and whoever was going that way stays at home" {
   var visit = Visit.after_keys(5, "nn")
   expect visit.mark_at((58, 5)) == '◆' and visit.after("n").says("sailed 14 of")
+  expect visit.says("The family lives on 1 island. Press b to send a boat.")
   visit.press("B")
+  expect visit.says("The family lives on 1 island.") and not visit.offers_b()
   expect visit.mark_at((58, 5)) == ' ' and visit.pink_boats() == [(50, "«◆")]
   visit.press("n")
   expect visit.family() == [0, 0, 4, 3, 0] and visit.has_bars(7, 6) and visit.says("sailed 14 of")
@@ -787,7 +798,7 @@ test "a sailor who was going to sail the other way gives that up" {
 test "a sailor may have no children" {
   var visit = Visit.after_keys(5, "nnnnbn")
   expect visit.family() == [0, 0, 0, 21, 4] and visit.says("sailed 25 of")
-  expect visit.says("The family lives on 2 islands")
+  expect visit.says("The family lives on 2 islands. Press b to send a boat.")
 }
 
 test "a boat sails on if another founder is chosen, and no second one is sent" {
@@ -798,6 +809,7 @@ test "a boat in each generation takes the family to every island" {
   var visit = Visit.after_keys(5, "bn".repeat(9))
   expect visit.family() == [20, 24, 5, 6, 1] and visit.says("sailed 45 of")
   expect visit.says("The family lives on every island, but its founder's genes are gone.")
+  expect not visit.offers_b()
 }
 
 test "neither everybody's ancestor nor a line that has ended sends anybody" {
@@ -847,4 +859,19 @@ test "while it plays, b leaves the clock alone, and the boat lands as the genera
   expect visit.pink_boats() == [(47, "«◆")] and visit.says("Generation 0 ")
   visit.wait(100ms)
   expect visit.family() == [0, 0, 2, 0, 0] and visit.says("sailed 6 of")
+}
+
+test "the longest banner that offers b is whole" {
+  var visit = Visit.after_keys(5, "1234" + "n".repeat(60) + "1234bn")
+  expect visit.family().map(count => count > 0) == [false, false, true, true, true]
+  expect visit.text().lines()[15]
+    == "The family lives on 3 islands, but its founder's genes are gone. b sends a boat."
+}
+
+test "a banner that shows below the explanation doesn't offer b, which would only close it" {
+  var visit = Visit.new((80, 70), seed: 5)
+  visit.press("nn?")
+  expect visit.says("The family lives on 1 island.") and not visit.offers_b()
+  visit.press("b")
+  expect visit.offers_b()
 }
