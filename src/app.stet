@@ -55,7 +55,16 @@ pub fn App.toggle_running(edit self) { @is_running = not @is_running }
 
 pub fn App.toggle_crossing(edit self, crossing: Crossing) { @world.toggle(crossing) }
 
-pub fn App.send_boat(edit self) { @world.send_boat(@chosen) }
+pub fn App.send_boat(edit self) {
+  // It never plays, pauses or passes a generation.
+  claim identical(self, App { ..old self, world: @world }) and @world.number == old @world.number
+
+  // Whoever it sends descends from the chosen founder. If it sends nobody, nothing changes.
+  claim identical(self, old self)
+    or (@world.living.sent is some(boat) and @world.living.people[boat.traveler].ancestors[@chosen])
+
+  @world.send_boat(@chosen)
+}
 
 // The person who's being traced, if anybody is.
 pub fn App.highlighted(self) -> Place? {
@@ -74,6 +83,9 @@ pub fn App.on_tick(edit self) {
     or (@world.number == old @world.number + 1
       and @world.seas == old @world.seas
       and follows(@world.living, old @world.living, old @world.seas))
+
+  // The exhibit never sends a boat by itself.
+  claim identical(@world, old @world) or @world.living.sent is none
 
   // For a minute after a key, it keeps a page open, and a history that has begun paused.
   claim if is_reading_time and (old @page) is not none {

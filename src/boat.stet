@@ -1,9 +1,30 @@
 // Who sails, and where to, when a visitor sends a boat.
 import ./genome { Founder }
-import ./islands { Island, Place, Seas, Voyage, crossing_count, reading_order }
+import ./islands {
+  Island, Place, Seas, Voyage, crossing_count, island_of, population, reading_order,
+}
 import ./person { Person }
 
+pub spec fn lives_on(island: Int, founder: Founder, people: [Person]) -> Bool {
+  people.size == population and any place in 0..population {
+    island_of(place) == island and people[place].ancestors[founder]
+  }
+}
+
+// Whether a crossing is open, and has descendants on one shore and none on the other.
+pub spec fn leads_onward(crossing: Int, founder: Founder, people: [Person], seas: Seas) -> Bool {
+  0 <= crossing < crossing_count
+    and seas[crossing]
+    and lives_on(crossing, founder, people) != lives_on(crossing + 1, founder, people)
+}
+
 fn first_descendant(people: [Person], founder: Founder, island: Island) -> Place? {
+  require people.size == population
+  claim (result is not none) == lives_on(island, founder, people)
+  claim if result is some(place) {
+    island_of(place) == island and people[place].ancestors[founder]
+  }
+
   for place in reading_order(island) {
     if people[place].descends_from(founder) { return place }
   }
@@ -13,6 +34,20 @@ fn first_descendant(people: [Person], founder: Founder, island: Island) -> Place
 
 // The boat takes the westernmost open crossing that has descendants on just one shore.
 pub fn choose(people: [Person], founder: Founder, seas: Seas) -> Voyage? {
+  require people.size == population
+  claim if result is some(boat) {
+    people[boat.traveler].ancestors[founder]
+      and not lives_on(boat.to, founder, people)
+      and seas[boat.crossing()]
+  }
+
+  // No crossing that would do is passed over.
+  claim every crossing in 0..crossing_count {
+    if leads_onward(crossing, founder, people, seas) {
+      result is some(boat) and boat.crossing() <= crossing
+    }
+  }
+
   for crossing in 0..crossing_count {
     if not seas[crossing] { continue }
     west = first_descendant(people, founder, crossing)

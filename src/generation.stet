@@ -17,7 +17,10 @@ pub type Generation {
 }
   claim @people.size == population
   // So few sail that no island is ever left without a couple.
-  claim @voyages.size <= islands.island_size - 2
+  claim @voyages.size <= 2 * islands.island_count + if @sent is none { 0 } else { 1 }
+  // Nobody is in two boats.
+  claim islands.has_nobody_twice(@voyages)
+  claim if @sent is some(boat) { @voyages.has(boat) }
 
 pub fn Generation.founders(edit rng: Rng) -> Generation {
   claim every place in 0..population {
@@ -33,7 +36,15 @@ pub fn Generation.founders(edit rng: Rng) -> Generation {
 
 // Adds a visitor's boat, in place of any voyages that clash with it.
 pub fn Generation.send(edit self, boat: Voyage) {
-  require @sent is none
+  proved require @sent is none
+  claim identical(self, Generation { ..old self, voyages: @voyages, sent: some(boat) })
+
+  // Only the sailor's own voyage and one between the same islands, the same way, are given up.
+  claim @voyages
+    == (old @voyages).filter(planned => {
+      planned.traveler != boat.traveler
+        and not (island_of(planned.traveler) == island_of(boat.traveler) and planned.to == boat.to)
+    }) + [boat]
 
   @voyages.retain(planned => not planned.clashes_with(boat))
   @voyages.push(boat)
@@ -107,6 +118,7 @@ pub spec fn follows(young: Generation, elders: Generation, seas: Seas) -> Bool {
 
 pub fn Generation.next(self, seas: Seas, edit rng: Rng) -> Generation {
   claim follows(result, self, seas)
+  claim result.sent is none
 
   // Genes that nobody carries can't come back.
   claim every founder in 0..population {

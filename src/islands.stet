@@ -50,6 +50,11 @@ pub fn spot_of(place: Place) -> (Int, Int) { spots[place % island_size] }
 
 // The places on an island as one reads a page.
 pub fn reading_order(island: Island) -> List<Place> {
+  claim every place in result { island_of(place) == island }
+  claim every place in 0..population {
+    if island_of(place) == island { result.has(place) }
+  }
+
   places: List<Place> = List.filled_by(island_size, nth => island * island_size + nth)
   places.sorted_by(place => (spot_of(place).1, spot_of(place).0))
 }
@@ -66,9 +71,16 @@ pub fn Voyage.clashes_with(self, other: Voyage) -> Bool {
   @traveler == other.traveler or (@crossing() == other.crossing() and @to == other.to)
 }
 
+pub spec fn has_nobody_twice(voyages: [Voyage]) -> Bool {
+  every i in 0..voyages.size {
+    every j in 0..i { voyages[j].traveler != voyages[i].traveler }
+  }
+}
+
 // Picks those of a generation who want to sail: at most one from each island in each direction.
 pub fn plan_voyages(edit rng: Rng) -> List<Voyage> {
   claim result.size <= 2 * island_count
+  claim has_nobody_twice(result)
 
   var voyages = List<Voyage>()
   for island in 0..island_count {

@@ -38,5 +38,8 @@ pub fn Pedigree.extended(take self, young: Frozen<Generation>) -> Pedigree? {
 
 // Replaces the living generation with the same people, who have other voyages.
 pub fn Pedigree.revise_living(edit self, revised: Frozen<Generation>) {
+  proved require identical(revised.people, @living().people)
+  proved require revised.parents == @living().parents
+
   @generations[@generations.size - 1] = revised
 }

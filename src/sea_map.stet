@@ -109,6 +109,13 @@ fn Layout.figure(self, exhibit: App, place: Place) -> Figure {
       and is_reachable(island_of(place), voyage.to, exhibit.world.seas)
   }
 
+  // The sailor whom a visitor sent is in that boat, however young the generation is.
+  claim if exhibit.world.living.sent is some(sent) and sent.traveler == place {
+    if exhibit.world.seas[sent.crossing()] and exhibit.highlighted() is none {
+      result.voyage == sent
+    }
+  }
+
   // During a trace, everyone is at home, where the highlight can reach them.
   claim if exhibit.highlighted() is not none { result.voyage is none }
 

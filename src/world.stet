@@ -73,10 +73,30 @@ pub fn World.toggle(edit self, crossing: Crossing) {
 
 // The boat that a visitor could send now for this founder. Each generation has only one.
 pub fn World.boat_for(self, founder: Founder) -> Voyage? {
+  claim (result is not none)
+    == (@living.sent is none and any crossing in 0..crossing_count {
+      boat.leads_onward(crossing, founder, @living.people, @seas)
+    })
+
   if @living.sent is none { boat.choose(@living.people, founder, @seas) } else { none }
 }
 
 pub fn World.send_boat(edit self, founder: Founder) {
+  spec offered = (old self).boat_for(founder)
+  claim if offered is none { identical(self, old self) } else { @living.sent == offered }
+
+  // Nobody is born, no sea is opened, and nothing is drawn from the seed.
+  claim identical(self, World { ..old self, living: @living, pedigree: @pedigree })
+  claim identical(@living.people, old @living.people)
+
+  // Nobody's place in the family tree is rewritten.
+  claim if @pedigree is some(now) and (old @pedigree) is some(before) {
+    every number in 0..before.generations.size {
+      identical(now.generations[number].people, before.generations[number].people)
+        and now.generations[number].parents == before.generations[number].parents
+    }
+  }
+
   voyage = @boat_for(founder) else return
   @living.edit_value(living => living.send(voyage))
   if edit @pedigree is some(kept) { kept.revise_living(@living) }
