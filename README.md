@@ -24,6 +24,7 @@ goes down, by up to six. The bars beside the chart have the true counts.
 |-|-|
 | Arrows | Choose a founder from the roll below the islands, at any time |
 | 1 to 4 | Close a sea crossing, or open it again |
+| b | Send one of the founder's family to an island where none of them lives |
 | Space or Enter | Play or pause |
 | n | Go on to the next generation at once |
 | r | Start over, with a new history and every sea open |
@@ -35,6 +36,13 @@ With no key for 30 seconds, a history that hasn't begun begins by itself, and on
 moves on from a founder whose line has ended. Neither happens while the explanation or a trace is
 open. With no key for a minute, that closes, and a history that was paused plays on from where it
 stands. With no key for 3 minutes, it starts over.
+
+## Sending a boat
+One boat can be enough, and b sends it, even while paused. It takes the westernmost open crossing
+that has descendants on one shore and none on the other. The sailor settles as the generation ends,
+and may have no children there, like anybody. One boat can be sent in each generation. The banner
+that counts the family's islands offers b when it would send somebody, since the line of keys has no
+room for it. NOTES.md says who sails, and who stays at home instead.
 
 ## Tracing
 t stops time, and highlights a living person on the map. The arrows move the highlight, and any
@@ -83,9 +91,18 @@ Of the population:
 - A line that has ended or reached everyone stays that way. The date that's kept for that, or for
   the loss of its genes, is the generation in which it happened.
 
+Of sending a boat:
+- Whoever is sent descends from the chosen founder, and nobody is ever in two boats.
+- There's a boat to send exactly when none has been sent in this generation, and an open crossing
+  has descendants on just one shore. The boat that's chosen takes the westernmost such crossing, to
+  the shore that has none. Which descendant sails is only tested.
+- It replaces just the sailor's own voyage, and any that goes the same way over the same crossing.
+- Sending it draws nothing from the seed, and leaves the people, the seas, the founder, the pause
+  and the clock alone. If nobody is sent, it changes nothing. A tick of the clock never sends one.
+
 Of a trace:
-- The history that it looks at starts with the founders, has every generation up to the living one,
-  and is never rewritten. It's kept exactly up to generation 200.
+- The history that it looks at starts with the founders, and has every generation up to the living
+  one. Its people and their parents are never rewritten. It's kept exactly up to generation 200.
 - A line is found exactly when the person is a descendant. It starts at the founder, ends at that
   person, and each person on it is a child of the one before.
 - Those on it who count as carriers are exactly those who are. Each of them after the founder got
@@ -106,7 +123,7 @@ Of what a visitor is told:
   one shore and nowhere beyond. If there's such a sea, one is found.
 - The map's figure for a person is a carrier, a descendant or neither just as that person is. It
   stands between their own island's straits, or else is on their own voyage over an open sea.
-  Nobody is at sea during a trace.
+  Nobody is at sea during a trace. Otherwise a sailor who was sent is at sea if their sea is open.
 - The lights for "Genes left" are exactly the founder's pieces that somebody has. The top carrier
   has at least as many as anybody, and the lights for a person are exactly their pieces of that
   founder.
@@ -131,6 +148,8 @@ colors, is only tested:
   its heights. That covers the rounding to eighths, and putting the cells together.
 - Which generation each column shows, where boats are at sea, the count of those who have sailed and
   the explanation have tests of their own.
+- Who's sent, that they settle on the new island and are counted once, and when the banner offers b
+  are compared with plain models. That b only closes an open page has a test of its own.
 - That a traced line has the fewest boats, and then the latest last carrier, is compared with a
   plain model that follows every line. Its drawing, its shortening and its words are read back from
   the screen, and so are where the highlight starts and how it moves.
@@ -150,8 +169,8 @@ No rule rests on a check at run time. But it isn't proved that the program never
 and sums keep their guards, and so does the search for a living line when it plays unattended.
 
 ## The files in src/
-- The population: islands, genome, person, generation, line, pedigree and world, each built on those
-  before. descent finds a line in the pedigree.
+- The population: islands, genome, person, generation, line, pedigree, boat and world, each built on
+  those before. boat chooses whom b sends, and descent finds a line in the pedigree.
 - The exhibit: app has the clock and the visitor's choices, and news has the announcements.
 - The screen: view has the layout and the keys, and draws with sea_map, roll, panel, chart and
   about.
