@@ -93,23 +93,25 @@ Of the population:
 
 Of sending a boat:
 - Whoever is sent descends from the chosen founder, and nobody is ever in two boats.
-- There's a boat to send exactly when none has been sent in this generation, and an open crossing
-  has descendants on just one shore. The boat that's chosen takes the westernmost such crossing, to
-  the shore that has none. Which descendant sails is only tested.
-- It replaces just the sailor's own voyage, and any that goes the same way over the same crossing.
+- A boat is available exactly when none has been sent in this generation, and an open crossing has
+  descendants on just one shore. The search for one finds the westernmost such crossing, and heads
+  for the shore that has none. That b really sends that boat, and which descendant sails in it, are
+  only tested.
+- A sent boat replaces just the sailor's own voyage, and any that goes the same way over the same
+  crossing.
 - Sending it draws nothing from the seed, and leaves the people, the seas, the founder, the pause
   and the clock alone. If nobody is sent, it changes nothing. A tick of the clock never sends one.
 
 Of a trace:
-- The history that it looks at starts with the founders, and has every generation up to the living
-  one. Its people and their parents are never rewritten. It's kept exactly up to generation 200.
+- Up to generation 200, everybody from the founders on is remembered, and neither they nor their
+  parents are ever rewritten. After that, nothing is kept for tracing.
 - A line is found exactly when the person is a descendant. It starts at the founder, ends at that
   person, and each person on it is a child of the one before.
-- Those on it who count as carriers are exactly those who are. Each of them after the founder got
-  some of the founder's pieces from the person before, so pink never follows gold.
+- Somebody on the line is marked as a carrier exactly when they are one. Each carrier after the
+  founder got some of the founder's pieces from the person before, so pink never follows gold.
 - The counts of a person's founders, and of those whose genes they carry, are right.
-- Opening a trace, moving its highlight and closing it by a key change nothing else in the exhibit.
-  That such a key goes on to do no other job is only tested.
+- Opening a trace, moving its highlight and closing it by a key leave the history, the seas, the
+  founder and the pause alone. That such a key goes on to do no other job is only tested.
 
 Of what a visitor is told:
 - The banner's choice of announcement is right for the people alive, and so is a founder's standing
@@ -119,23 +121,29 @@ Of what a visitor is told:
 - The line of news gets the right totals, and exactly the founders whose lines were decided in the
   living generation.
 - An island counts as reached exactly when a descendant was born there in the living generation.
-  Given those islands, a sea that's blamed for holding a family back is closed, with the family on
-  one shore and nowhere beyond. If there's such a sea, one is found.
-- The map's figure for a person is a carrier, a descendant or neither just as that person is. It
-  stands between their own island's straits, or else is on their own voyage over an open sea.
-  Nobody is at sea during a trace. Otherwise a sailor who was sent is at sea if their sea is open.
+  Going by those islands, a sea is blamed for holding the family back only if it's closed, with the
+  family on one shore and nowhere beyond the other. If there's such a sea, one is found.
+- The map marks each person rightly as a carrier, a descendant or neither. They stand between the
+  seas on either side of their own island, or else are on their own voyage over an open sea.
+- Nobody is at sea during a trace. At other times, b's sailor is at sea if their sea is open.
 - The lights for "Genes left" are exactly the founder's pieces that somebody has. The top carrier
   has at least as many as anybody, and the lights for a person are exactly their pieces of that
   founder.
 - The length of a bar, and the height of a column of the chart, is nothing only for nobody, and full
   only for everybody.
-- Given a column's two heights, each cell has exactly its share of the pink. The gold is drawn to the
-  nearest height that the cells can show without emptying or filling the column.
-- Until the exhibit starts over, a tick of the clock passes one generation at most, and leaves the
-  seas alone. Until it's unattended, a tick never changes the founder or the pause.
-- For a minute's ticks with no key, time stands still under the explanation or a trace, and a
-  history that has begun stays paused. From then until it starts over, it's playing with both
-  closed, and every tick moves time on.
+- Once a column's two heights are rounded to eighths, the pink is drawn exactly. The gold is drawn
+  to the nearest height that the cells can show without emptying or filling the column.
+
+Of the clock, which ticks ten times a second:
+- A tick passes one generation at most, and leaves the seas alone, unless the exhibit starts over.
+- A tick never changes the founder or the pause until the exhibit is unattended.
+- For a minute after a key, time stands still while the explanation or a trace is open, and a
+  history that was paused after it began stays paused.
+- After that minute, the explanation or the trace is closed, and every tick moves time on until the
+  exhibit starts over.
+
+The minute is counted in ticks. That it's unattended after 30 seconds, that it starts over after 3
+minutes, and that a key starts these waits again are only tested.
 
 ## What's only tested
 The proofs stop at those values. Passing them to the screen, and turning them into words, marks and
@@ -146,15 +154,16 @@ colors, is only tested:
   model that looks at each person in each generation.
 - The chart's column is read back for every possible count of descendants and carriers, at both of
   its heights. That covers the rounding to eighths, and putting the cells together.
-- Which generation each column shows, where boats are at sea, the count of those who have sailed and
-  the explanation have tests of their own.
+- The chart's counts for past generations and which of them each column shows, where boats are at
+  sea, the count of those who have sailed and the explanation have tests of their own.
 - Who's sent, that they settle on the new island and are counted once, and when the banner offers b
   are compared with plain models. That b only closes an open page has a test of its own.
 - That a traced line has the fewest boats, and then the latest last carrier, is compared with a
   plain model that follows every line. Its drawing, its shortening and its words are read back from
   the screen, and so are where the highlight starts and how it moves.
-- Nothing is drawn in its background's color, with 16 colors or with 256, and a key that the screen
-  asks for does what it says.
+- Nothing is drawn in its background's color, with 16 colors or with 256.
+- A key that the screen asks for does what it says. That isn't so while the explanation is open, or
+  after one run of six keys that leaves the keyboard dead. REVIEWS.md has both bugs.
 - With `--exhibit`, no key ends or suspends the program, and SIGTERM puts the terminal back. That's
   tried on a simulated terminal and a real one. All that's proved of it is that the view never asks
   to quit once it's told not to, which doesn't cover Ctrl-C or Ctrl-Z.
