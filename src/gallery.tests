@@ -4,14 +4,14 @@ import server/scenarios { HostProcess, becomes_true, run_command, start_command 
 import ./main
 
 // What a running program has on its screen, which is at most 80 by 24.
-fn screen_of(program: HostProcess) -> Text {
+pub fn screen_of(program: HostProcess) -> Text {
   var pane = tui.Pane.new(80, 24, 0)
   _ = pane.push(program.terminal_output().bytes)
   pane.frame(0).text()
 }
 
 // Types the keys, and waits for the screen to show some text.
-fn press(program: HostProcess, keys: Str, until: Str) {
+pub fn press(program: HostProcess, keys: Str, until: Str) {
   program.type_text(keys)
   expect becomes_true(1s, () => screen_of(program).contains(until))
 }
