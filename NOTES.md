@@ -27,6 +27,8 @@
 15. Tracing never changes the history.
 16. Whoever b sends descends from the chosen founder, and nobody is in two boats.
 17. A b that sends nobody never changes the history, and only a visitor's b sends anybody.
+18. No run of keys leaves the keyboard dead: a key that follows two seconds with no input does its
+    job, whatever came before.
 
 ## Other rules that a visitor would notice
 - Generations don't overlap, and each has 24 people on each island. One counts as 25 years.
@@ -83,4 +85,5 @@
   page, and count as a visitor's key for the waits. Nothing on the screen offers q.
 - In a window that's too small, a message replaces the display, any page closes, and time goes on.
 - A key that the terminal library doesn't know, such as the keypad's 5 with Num Lock off, is ignored.
-  It doesn't close a page, or start the waits again.
+  It doesn't close a page, or start the waits again, and nor does a paste.
+- A paste ends after a second and a half with no input, so any more of it is read as keys.

@@ -162,8 +162,11 @@ colors, is only tested:
   plain model that follows every line. Its drawing, its shortening and its words are read back from
   the screen, and so are where the highlight starts and how it moves.
 - Nothing is drawn in its background's color, with 16 colors or with 256.
-- A key that the screen asks for does what it says. That isn't so while the explanation is open, or
-  after one run of six keys that leaves the keyboard dead. REVIEWS.md has both bugs.
+- A key that the screen asks for does what it says. That isn't so while the explanation is open, as
+  REVIEWS.md says.
+- A key works after two seconds with no input. That's tried after each kind of code, cut off at
+  every byte, and after drawn runs of codes and stray bytes. A paste of a megabyte is ignored on a
+  real terminal.
 - With `--exhibit`, no key ends or suspends the program, and SIGTERM puts the terminal back. That's
   tried on a simulated terminal and a real one. All that's proved of it is that the view never asks
   to quit once it's told not to, which doesn't cover Ctrl-C or Ctrl-Z.
@@ -182,7 +185,7 @@ and sums keep their guards, and so does the search for a living line when it pla
   those before. boat chooses whom b sends, and descent finds a line in the pedigree.
 - The exhibit: app has the clock and the visitor's choices, and news has the announcements.
 - The screen: view has the layout and the keys, and draws with sea_map, roll, panel, chart and
-  about.
+  about. keyboard ends a paste that never ends by itself.
 - A trace: highlight chooses the person, trace_page has the heading, route fits the line into the
   window, and lanes draws it.
 - For tests: cells reads a drawn frame back, with each cell's position and colors, and gallery tries

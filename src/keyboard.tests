@@ -3,6 +3,8 @@ import server/scenarios { HostProcess, start_command }
 import ./gallery { press, screen_of }
 import ./main
 
+const explanation = "What am I looking at?"
+
 fn start(arguments: Str) -> HostProcess {
   program = start_command(arguments, has_terminal: true)
   press(program, "", until: "Generation 0 ")
@@ -25,7 +27,7 @@ test "keys work two seconds after six that spell the start of a paste" with scen
     stay_silent(program, 2s)
     if is_in_gallery {
       press(program, "n", until: "Generation 1 ")
-      press(program, "?", until: "What am I looking at?")
+      press(program, "?", until: explanation)
     } else {
       program.type_text("q")
       expect program.wait_for_exit(1s) == 0
@@ -44,7 +46,22 @@ test "a whole paste is ignored" with scenarios {
   })
 }
 
-const explanation = "What am I looking at?"
+test "a paste, ended or not, neither closes a page nor starts the waits again" with scenarios {
+  pieces: List<Text> = each(["\x1b[200~nn"], ["\x1b[200~n", "n", "nq\x1b[201~"])
+  scenarios.run(main.main, autostart: false, () => {
+    program = start("--seed 5")
+    program.type_text("?")
+    for piece in pieces {
+      stay_silent(program, 1s)
+      program.type_text(piece)
+    }
+
+    stay_silent(program, 59500ms - 1s * pieces.size)
+    expect screen_of(program).contains(explanation)
+    stay_silent(program, 1s)
+    expect screen_of(program).contains("Space pause") and not has_page(program)
+  })
+}
 
 // A code of each kind that's read as more than one byte: the ends of a paste, keys, the mouse, a
 // terminal's replies and a character.

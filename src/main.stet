@@ -7,6 +7,7 @@ import screen_io { ScreenIo }
 import terminal
 import extra/term_ui as ui
 import ./app { App }
+import ./keyboard
 import ./view
 
 // Generations pass on a chain of islands, until one founder is everybody's ancestor.
@@ -23,13 +24,15 @@ const time_to_stop = 5s
 // Takes over the terminal, runs the view until it ends, and then puts the terminal back.
 fn run_on_screen(edit app: App, can_quit: Bool) -> ui.Ending {
   (ending, received) = terminal.full_screen(time_to_stop, screen => with ScreenIo = screen.io() {
-    ui.run(
-      edit app,
-      ui.Options { uses_mouse: false },
-      (edit draft, edit provider) => with ui.View = edit provider {
-        view.show(edit draft, can_quit)
-      },
-    )
+    with keyboard.Silence = keyboard.SilenceTimer {}, ScreenIo = keyboard.PasteEnder {} {
+      ui.run(
+        edit app,
+        ui.Options { uses_mouse: false },
+        (edit draft, edit provider) => with ui.View = edit provider {
+          view.show(edit draft, can_quit)
+        },
+      )
+    }
   })
 
   // If a signal stopped the program, it exits by that signal once main has returned.

@@ -49,6 +49,9 @@ pub fn show(edit exhibit: App, can_quit: Bool) {
 
 fn handle_keys(edit exhibit: App, is_too_small: Bool, can_quit: Bool) {
   ui.intercept_keys(event => {
+    // A paste isn't a key, and one that a silence ended comes after the visitor's last key.
+    if event is :paste(_) { return true }
+
     exhibit.on_any_key()
     had_page = exhibit.page is not none
     press_on_page(edit exhibit, if is_too_small { none } else { arrow_of(event) })

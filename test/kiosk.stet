@@ -49,6 +49,12 @@ pub fn Kiosk.press(edit self, keys: Str, until: Str) {
   @wait_for(until)
 }
 
+// Types the keys, and then nothing for a time.
+pub fn Kiosk.type_and_wait(self, keys: Str, time: Duration) {
+  @send(keys)
+  if tasks.sleep(time) is not :woke { panic("the wait was cut short") }
+}
+
 // Steps from one generation to another, a hundred at a time.
 pub fn Kiosk.step(edit self, from: Int, to: Int) {
   for number in from..to by 100 { @press("n".repeat(100), "Generation {number + 100} ") }

@@ -1,0 +1,10 @@
+// A real terminal hands over a long paste in many reads, and its silences are in real time.
+import ./kiosk { Kiosk }
+
+fn main() {
+  var exhibit = Kiosk.new()
+  exhibit.press("\x1b[200~" + "nq".repeat(500_000) + "\x1b[201~n", until: "Generation 1 ")
+  exhibit.type_and_wait("\x1b[200~", 2s)
+  exhibit.press("n", until: "Generation 2 ")
+  exhibit.quit()
+}
