@@ -32,6 +32,10 @@ goes down, by up to six. The bars beside the chart have the true counts.
 | ? or h | Explain the display |
 | q | Quit, except with `--exhibit` |
 
+A paste is ignored. Some input looks like the front of a longer code, as rxvt's Shift-F11 and
+Shift-F12 do, and keys that come soon after it may be lost. But whatever came before, a key that
+follows two seconds with no input does its job.
+
 With no key for 30 seconds, a history that hasn't begun begins by itself, and one that's playing
 moves on from a founder whose line has ended. Neither happens while the explanation or a trace is
 open. With no key for a minute, that closes, and a history that was paused plays on from where it

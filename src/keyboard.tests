@@ -35,6 +35,17 @@ test "keys work two seconds after six that spell the start of a paste" with scen
   })
 }
 
+test "a key works two seconds after rxvt's Shift-F11 or Shift-F12" with scenarios {
+  code = each("\x1b[23$", "\x1b[24$")
+  scenarios.run(main.main, autostart: false, () => {
+    program = start("--seed 5")
+    press(program, "nn", until: "Generation 2 ")
+    program.type_text(code)
+    stay_silent(program, 2s)
+    press(program, "n", until: "Generation 3 ")
+  })
+}
+
 test "a whole paste is ignored" with scenarios {
   scenarios.run(main.main, autostart: false, () => {
     program = start("--seed 5")
