@@ -875,3 +875,41 @@ test "a banner that shows below the explanation doesn't offer b, which would onl
   visit.press("b")
   expect visit.offers_b()
 }
+
+// The pieces that are lit in the upper halves of a row of chromosomes at 80 by 24, and those in
+// the lower. They're counted from 1, and the second chromosome's from 101.
+fn Visit.lights(edit self, title: Str) -> (List<Int>, List<Int>) {
+  row = @text().lines().find_where(line => line.contains(title)) else panic("there's no {title}")
+  screen = Cells.of(@frame())
+  var upper = List<Int>(), lower = List<Int>()
+  for at in 0..37 {
+    piece = if at < 21 { at + 1 } else { at + 79 }
+    mark = screen.at(15 + at, row).mark
+    if mark is '▀' | '█' { upper.push(piece) }
+    if mark is '▄' | '█' { lower.push(piece) }
+  }
+
+  (upper, lower)
+}
+
+fn pieces(first: Int, last: Int) -> List<Int> {
+  List.filled_by(last - first + 1, nth => first + nth)
+}
+
+test "the top carrier has none of the pieces that everybody has lost" {
+  var visit = Visit.after_keys(5, "n".repeat(9))
+  expect visit.lights("Genes left") == ([], pieces(5, 21) + pieces(101, 103))
+  (upper, lower) = visit.lights("Top carrier")
+  expect upper.is_empty() and (lower == pieces(5, 18) or lower == pieces(8, 21))
+}
+
+test "the top carrier's lights are in the halves that the founder had them in" {
+  var visit = Visit.after_keys(38, "nnn")
+  expect visit.lights("Top carrier") == (pieces(1, 2) + pieces(110, 115), pieces(3, 19))
+}
+
+test "somebody with 7 of the founder's pieces beats somebody with 11 copies of 6" {
+  var visit = Visit.after_keys(38, "nnn12" + "n".repeat(12))
+  title = each("Genes left", "Top carrier")
+  expect visit.has_bars(96, 20) and visit.lights(title) == (pieces(101, 106) + [115], [])
+}
