@@ -97,18 +97,29 @@ fn top_carrier(people: [Person], founder: Founder) -> Size {
     else panic("somebody is always alive")
 }
 
+// The two rows of chromosomes, "Genes left" and "Top carrier".
+type GeneRows { left: Lights, top: Lights }
+  // The top carrier never seems to have a piece that everybody has lost.
+  claim every at in 0..genome_size {
+    (@left.first[at] or not @top.first[at]) and (@left.second[at] or not @top.second[at])
+  }
+
+fn GeneRows.of(people: [Person], founder: Founder) -> GeneRows {
+  GeneRows {
+    left: surviving_pieces(people, founder),
+    top: inherited_pieces(people[top_carrier(people, founder)], founder),
+  }
+}
+
 pub fn draw(edit frame: Frame, world: World, founder: Founder) {
   step = frame.rows / rows
   tally = world.lines[founder].tally
   draw_bar(edit frame, 0, "Descendants", :descendant, tally.descendants)
   draw_bar(edit frame, step, "Carry genes", :carrier, tally.carriers)
 
-  people = world.living.people
-  left = surviving_pieces(people, founder)
+  GeneRows { left, top } = GeneRows.of(world.living.people, founder)
   draw_chromosomes(edit frame, 2 * step, "Genes left", left, ink(palette.pink, palette.slate))
-
-  most = inherited_pieces(people[top_carrier(people, founder)], founder)
-  draw_chromosomes(edit frame, 3 * step, "Top carrier", most, ink(palette.rose, palette.stone))
+  draw_chromosomes(edit frame, 3 * step, "Top carrier", top, ink(palette.rose, palette.stone))
 
   adults = world.number * population
   frame.put(0, 4 * step, "» Have sailed", ink(palette.sky))
