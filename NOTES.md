@@ -29,6 +29,7 @@
 17. A b that sends nobody never changes the history, and only a visitor's b sends anybody.
 18. No run of keys leaves the keyboard dead: a key that follows two seconds with no input does its
     job, whatever came before.
+19. Every light of "Top carrier" is also lit in "Genes left".
 
 ## Other rules that a visitor would notice
 - Generations don't overlap, and each has 24 people on each island. One counts as 25 years.
@@ -53,7 +54,9 @@
 - Travelers are shown at home for the first half second of a generation, and then in their boats.
   b's sailor is in theirs at once: just off the shore until then, and after that as far out as the
   other boats.
-- If several people tie for "Top carrier", any one of them is shown.
+- In both rows of chromosomes, a light is that piece of the founder's own chromosomes, wherever a
+  person keeps it. A piece that somebody has twice is lit once, and counts once toward "Top
+  carrier". If several people tie for that, any one of them is shown.
 - The chart goes back 100 generations at most from the living one. A narrow one skips some, but
   never the living one. With NO_COLOR, a cell that has any pink shows only the pink's height.
 - Where the chart's gold gives way, it's rounded to eighths first, and goes down if the two heights

@@ -130,9 +130,9 @@ Of what a visitor is told:
 - The map marks each person rightly as a carrier, a descendant or neither. They stand between the
   seas on either side of their own island, or else are on their own voyage over an open sea.
 - Nobody is at sea during a trace. At other times, b's sailor is at sea if their sea is open.
-- The lights for "Genes left" are exactly the founder's pieces that somebody has. The top carrier
-  has at least as many as anybody, and the lights for a person are exactly their pieces of that
-  founder.
+- The lights for "Genes left" are exactly the founder's pieces that somebody has. Those for "Top
+  carrier" are exactly the founder's pieces that one living person has, and each is also lit in
+  "Genes left". Nobody has more than that person, counting a piece that they have twice as one.
 - The length of a bar, and the height of a column of the chart, is nothing only for nobody, and full
   only for everybody.
 - Once a column's two heights are rounded to eighths, the pink is drawn exactly. The gold is drawn

@@ -12,7 +12,7 @@ pub const columns = 53
 const value_column = 14
 const bar_width = 24
 
-// Which pieces of a pair of chromosome sets to light up.
+// Which pieces of the founder's own two sets to light up, wherever their carriers keep them.
 data Lights {
   first: [Bool; genome_size] = [false; genome_size],
   second: [Bool; genome_size] = [false; genome_size],
@@ -58,23 +58,17 @@ fn surviving_pieces(people: [Person], founder: Founder) -> Lights {
 
 spec fn shows_inheritance(lights: Lights, someone: Person, founder: Founder) -> Bool {
   every at in 0..genome_size {
-    lights.first[at] == (someone.genome.first[at].founder == founder)
-      and lights.second[at] == (someone.genome.second[at].founder == founder)
+    lights.first[at] == has_piece(someone, at, Piece { founder, side: :first })
+      and lights.second[at] == has_piece(someone, at, Piece { founder, side: :second })
   }
 }
 
-// The pieces of one person's chromosomes that came from the founder.
+// The pieces of the founder's own chromosomes that one person has, once or twice.
 fn inherited_pieces(someone: Person, founder: Founder) -> Lights {
   claim shows_inheritance(result, someone, founder)
   claim result.count() == pieces_from(founder, someone)
 
-  var lights = Lights {}
-  for at in 0..genome_size {
-    lights.first[at] = someone.genome.first[at].founder == founder
-    lights.second[at] = someone.genome.second[at].founder == founder
-  }
-
-  lights
+  surviving_pieces([someone], founder)
 }
 
 fn Lights.count(self) -> Int {
@@ -82,11 +76,12 @@ fn Lights.count(self) -> Int {
 }
 
 spec fn pieces_from(founder: Founder, someone: Person) -> Int {
-  someone.genome.first.count(piece => piece.founder == founder)
-    + someone.genome.second.count(piece => piece.founder == founder)
+  positions = range_list(0, genome_size)
+  positions.count(at => has_piece(someone, at, Piece { founder, side: :first }))
+    + positions.count(at => has_piece(someone, at, Piece { founder, side: :second }))
 }
 
-// The place of the person who has the most of the founder's pieces.
+// The place of the person who has the most of the founder's pieces, counting each once.
 fn top_carrier(people: [Person], founder: Founder) -> Size {
   claim result < people.size
   claim every someone in people {
@@ -105,6 +100,10 @@ type GeneRows { left: Lights, top: Lights }
   }
 
 fn GeneRows.of(people: [Person], founder: Founder) -> GeneRows {
+  claim every at in 0..genome_size { shows_survivors(result.left, at, founder, people) }
+  claim any someone in people { shows_inheritance(result.top, someone, founder) }
+  claim every someone in people { pieces_from(founder, someone) <= result.top.count() }
+
   GeneRows {
     left: surviving_pieces(people, founder),
     top: inherited_pieces(people[top_carrier(people, founder)], founder),

@@ -18,8 +18,9 @@ test "a founder starts with all of their own genes" {
 test "a founder's child has one whole set, of pieces from either side" (seed: u32) {
   var rng = random.new(seed)
   child = Person.child_of(Person.founder(0), Person.founder(1), edit rng)
-  expect inherited_pieces(child, 1) == Lights { second: [true; genome_size] }
+  expect child.genome.second.all(piece => piece.founder == 1)
   left = surviving_pieces([child], 1)
+  expect inherited_pieces(child, 1) == left
   for at in 0..genome_size { expect left.first[at] != left.second[at] }
 }
 
@@ -63,8 +64,8 @@ fn chromosome_row(title: Str, is_lit: fn(Int, genome.Side) -> Bool) -> Text {
   row.trim_end()
 }
 
-fn piece_at(someone: Person, at: Int, side: genome.Side) -> Piece {
-  if side == :first { someone.genome.first[at] } else { someone.genome.second[at] }
+fn keeps(someone: Person, at: Int, piece: Piece) -> Bool {
+  [someone.genome.first[at], someone.genome.second[at]].has(piece)
 }
 
 test "the chromosomes shown are those left among the living, and those of who has the most" {
@@ -74,14 +75,12 @@ test "the chromosomes shown are those left among the living, and those of who ha
     people = world.living.people
     text = drawn(world, founder)
     expect text.lines()[2].trim_end() == chromosome_row("Genes left", (at, side) => {
-      people.any(someone => {
-        genome.Side.all.any(set => piece_at(someone, at, set) == Piece { founder, side })
-      })
+      people.any(someone => keeps(someone, at, Piece { founder, side }))
     })
 
     // With a tie, any of those who have the most will do.
     candidates = people.map(someone => {
-      chromosome_row("Top carrier", (at, side) => piece_at(someone, at, side).founder == founder)
+      chromosome_row("Top carrier", (at, side) => keeps(someone, at, Piece { founder, side }))
     })
 
     counts = candidates.map(row => lit_pieces(row))
