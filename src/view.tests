@@ -913,3 +913,21 @@ test "somebody with 7 of the founder's pieces beats somebody with 11 copies of 6
   title = each("Genes left", "Top carrier")
   expect visit.has_bars(96, 20) and visit.lights(title) == (pieces(101, 106) + [115], [])
 }
+
+fn Visit.banner_detail(edit self) -> Text { @text().lines()[15].trim() }
+
+test "a closed sea isn't blamed while the family can get to its far shore another way" {
+  var visit = Visit.after_keys(38, "nnn1")
+  expect visit.family().map(count => count > 0) == [true, false, true, false, false]
+  expect visit.banner_detail() == "The family lives on 2 islands. Press b to send a boat."
+  visit.press("2")
+  expect visit.banner_detail() == "A closed sea holds the family back. Press 1 to open it."
+}
+
+test "a closed sea is blamed for shutting a family out of an island in its midst" {
+  var visit = Visit.after_keys(38, "nnn12" + "n".repeat(12))
+  expect visit.has_bars(96, 20)
+  expect visit.banner_detail() == "A closed sea holds the family back. Press 1 to open it."
+  visit.press("2")
+  expect visit.banner_detail() == "The family lives on 4 islands. Press b to send a boat."
+}
