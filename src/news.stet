@@ -83,18 +83,31 @@ spec fn holds_back(crossing: Int, seas: Seas, reached: [Bool]) -> Bool {
       or (reached[crossing + 1] and every island in 0..crossing + 1 { not reached[island] }))
 }
 
-fn barrier(world: World, reached: [Bool]) -> Crossing? {
+// Whether a living family is missing from some island, and no open crossing leads to a new one.
+spec fn is_stuck(seas: Seas, reached: [Bool]) -> Bool {
+  reached.size == island_count
+    and reached.has(true)
+    and reached.has(false)
+    and every crossing in 0..crossing_count {
+      if seas[crossing] { reached[crossing] == reached[crossing + 1] }
+    }
+}
+
+fn barrier(seas: Seas, reached: [Bool]) -> Crossing? {
   require reached.size == island_count
-  claim if result is some(crossing) { holds_back(crossing, world.seas, reached) }
+  claim if result is some(crossing) { holds_back(crossing, seas, reached) }
   claim if result is none {
-    every crossing in 0..crossing_count { not holds_back(crossing, world.seas, reached) }
+    every crossing in 0..crossing_count { not holds_back(crossing, seas, reached) }
   }
+
+  // A visitor is never left waiting for a family that can't spread.
+  claim if is_stuck(seas, reached) { result is not none }
 
   for crossing in 0..crossing_count {
     (west, east) = (reached[..crossing + 1], reached[crossing + 1..])
     is_edge =
       (reached[crossing] and not east.has(true)) or (reached[crossing + 1] and not west.has(true))
-    if is_edge and not world.seas[crossing] { return crossing }
+    if is_edge and not seas[crossing] { return crossing }
   }
 
   none
@@ -105,7 +118,7 @@ fn progress(world: World, founder: Founder, has_page: Bool) -> (Text, Text) {
   following = "Following {names.founder_in_full(founder)}"
   has_lost_genes = world.lines[founder].tally.carriers == 0
   reached = List.filled_by(island_count, island => is_reached(world, founder, island))
-  if barrier(world, reached) is some(crossing) {
+  if barrier(world.seas, reached) is some(crossing) {
     // The second line has no room for the genes.
     headline = if has_lost_genes { "{following}, whose genes are gone" } else { following }
     return (headline, "A closed sea holds the family back. Press {crossing + 1} to open it.")

@@ -96,10 +96,10 @@ test "a banner that blames a closed sea says whether the founder's genes are gon
 }
 
 test "a closed sea is no barrier to a family that's already past it, or not yet at it" {
-  world = after(0, closed: [1])
-  expect barrier(world, [false, true, true, false, false]) is none
-  expect barrier(world, [true, false, false, false, false]) is none
-  expect barrier(world, [false, false, true, true, false]) == 1
+  seas: Seas = [true, false, true, true]
+  expect barrier(seas, [false, true, true, false, false]) is none
+  expect barrier(seas, [true, false, false, false, false]) is none
+  expect barrier(seas, [false, false, true, true, false]) == 1
 }
 
 // What somebody who looked at each living person would find of one founder's family.
