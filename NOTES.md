@@ -30,6 +30,8 @@
 18. No run of keys leaves the keyboard dead: a key that follows two seconds with no input does its
     job, whatever came before.
 19. Every light of "Top carrier" is also lit in "Genes left".
+20. After generation 0, if a living family is missing from some island, and can reach no new one
+    until a sea is opened, the banner blames a closed sea.
 
 ## Other rules that a visitor would notice
 - Generations don't overlap, and each has 24 people on each island. One counts as 25 years.
@@ -81,7 +83,9 @@
   count the whole line.
 - When a minute with no key closes a trace, the exhibit is unattended, so it may leave an ended line
   at once, as it does after the explanation.
-- A banner that blames a closed sea also says if the founder's genes are gone.
+- The banner blames a closed crossing just when descendants live on one shore, and none lives on the
+  other or could get there over open crossings. Of several, it names the westernmost. It also says
+  if the founder's genes are gone.
 - Only the banner that counts the family's islands offers b, and just when b would send somebody, so
   not while the explanation is open. b also works in generation 0, and while a closed sea is blamed.
 - With `--exhibit`, q, Ctrl-C and Ctrl-Z are like any other key that has no job: they close a

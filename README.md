@@ -125,8 +125,10 @@ Of what a visitor is told:
 - The line of news gets the right totals, and exactly the founders whose lines were decided in the
   living generation.
 - An island counts as reached exactly when a descendant was born there in the living generation.
-  Going by those islands, a sea is blamed for holding the family back only if it's closed, with the
-  family on one shore and nowhere beyond the other. If there's such a sea, one is found.
+  Going by those islands, the search for a sea to blame finds the westernmost that's closed, with
+  the family on one shore and unable to get to the other over open crossings. It always finds one
+  for a family that's missing from some island and can reach no new one. That the banner then names
+  it is only tested.
 - The map marks each person rightly as a carrier, a descendant or neither. They stand between the
   seas on either side of their own island, or else are on their own voyage over an open sea.
 - Nobody is at sea during a trace. At other times, b's sailor is at sea if their sea is open.

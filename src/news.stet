@@ -74,13 +74,20 @@ fn is_reached(world: World, founder: Founder, island: Island) -> Bool {
   world.living.people[start..start + island_size].any(someone => someone.descends_from(founder))
 }
 
-// Whether a closed crossing has descendants on one shore, and none anywhere beyond the other.
+// Whether a descendant lives on an island, or could get there over open crossings.
+spec fn is_within_reach(island: Int, seas: Seas, reached: [Bool]) -> Bool {
+  0 <= island < island_count and reached.size == island_count and any home in 0..island_count {
+    reached[home] and every crossing in min(home, island)..max(home, island) { seas[crossing] }
+  }
+}
+
+// Whether a closed crossing has descendants on one shore, and the other is out of their reach.
 spec fn holds_back(crossing: Int, seas: Seas, reached: [Bool]) -> Bool {
   0 <= crossing < crossing_count
     and reached.size == island_count
     and not seas[crossing]
-    and ((reached[crossing] and every island in crossing + 1..island_count { not reached[island] })
-      or (reached[crossing + 1] and every island in 0..crossing + 1 { not reached[island] }))
+    and ((reached[crossing] and not is_within_reach(crossing + 1, seas, reached))
+      or (reached[crossing + 1] and not is_within_reach(crossing, seas, reached)))
 }
 
 // Whether a living family is missing from some island, and no open crossing leads to a new one.
@@ -93,20 +100,39 @@ spec fn is_stuck(seas: Seas, reached: [Bool]) -> Bool {
     }
 }
 
+// For each island, whether the family is there or could spread there, eastward or westward.
+fn reach(seas: Seas, reached: [Bool]) -> List<Bool> {
+  require reached.size == island_count
+  claim result.size == island_count
+  claim every island in 0..island_count { result[island] == is_within_reach(island, seas, reached) }
+
+  var spread = copy reached
+  for crossing in 0..crossing_count {
+    if seas[crossing] and spread[crossing] { spread[crossing + 1] = true }
+  }
+
+  for crossing in reverse 0..crossing_count {
+    if seas[crossing] and spread[crossing + 1] { spread[crossing] = true }
+  }
+
+  spread
+}
+
+// The westernmost closed crossing that holds the family back.
 fn barrier(seas: Seas, reached: [Bool]) -> Crossing? {
   require reached.size == island_count
   claim if result is some(crossing) { holds_back(crossing, seas, reached) }
-  claim if result is none {
-    every crossing in 0..crossing_count { not holds_back(crossing, seas, reached) }
+  claim every crossing in 0..crossing_count {
+    if holds_back(crossing, seas, reached) { result is some(blamed) and blamed <= crossing }
   }
 
   // A visitor is never left waiting for a family that can't spread.
   claim if is_stuck(seas, reached) { result is not none }
 
+  can_reach = reach(seas, reached)
   for crossing in 0..crossing_count {
-    (west, east) = (reached[..crossing + 1], reached[crossing + 1..])
-    is_edge =
-      (reached[crossing] and not east.has(true)) or (reached[crossing + 1] and not west.has(true))
+    (west, east) = (crossing, crossing + 1)
+    is_edge = (reached[west] and not can_reach[east]) or (reached[east] and not can_reach[west])
     if is_edge and not seas[crossing] { return crossing }
   }
 

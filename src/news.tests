@@ -118,6 +118,10 @@ fn Sighting.of(world: World, founder: Founder) -> Sighting {
   seen
 }
 
+fn is_open_between(one: Int, other: Int, seas: Seas) -> Bool {
+  not seas[min(one, other)..max(one, other)].has(false)
+}
+
 // A plain model of the banner's second line. `past` has a sighting for each generation so far.
 fn detail_from(past: [Sighting], seas: Seas, is_running: Bool, has_sent: Bool) -> Text {
   now = past[past.size - 1]
@@ -144,8 +148,12 @@ fn detail_from(past: [Sighting], seas: Seas, is_running: Bool, has_sent: Bool) -
   }
 
   // Key n is for the sea to the west of island n.
-  for key in [now.homes[0], now.homes[now.homes.size - 1] + 1] {
-    if 1 <= key <= 4 and not seas[key - 1] {
+  for key in 1..=4 {
+    is_barrier = [(key - 1, key), (key, key - 1)].any(((near, far)) => {
+      now.homes.has(near) and not now.homes.any(home => is_open_between(home, far, seas))
+    })
+
+    if is_barrier and not seas[key - 1] {
       return "A closed sea holds the family back. Press {key} to open it."
     }
   }
