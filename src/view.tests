@@ -931,3 +931,22 @@ test "a closed sea is blamed for shutting a family out of an island in its midst
   visit.press("2")
   expect visit.banner_detail() == "The family lives on 4 islands. Press b to send a boat."
 }
+
+test "below the explanation, the banner blames a closed sea, and no key is offered" {
+  var visit = Visit.new((80, 48), seed: 5)
+  visit.press("nn3")
+  before = visit.text()
+  visit.press("?")
+  expect visit.text().lines()[34].trim() == "A closed sea holds the family back."
+  expect visit.text().lines()[47].trim() == "Any key closes the explanation"
+  visit.press("3")
+  expect visit.text() == before and visit.says("3 closed") and visit.says("Press 3 to open it.")
+}
+
+test "below the explanation, the founders' banner asks for neither Space nor the arrows" {
+  (keys, detail) = each(("?", ""), (" ?", "The founders are pairing off."))
+  var visit = Visit.new((120, 50), seed: 5)
+  visit.press(keys)
+  expect visit.text().lines()[35].trim() == "Will Adun of Dunu become everybody's ancestor?"
+  expect visit.text().lines()[36].trim() == detail
+}
