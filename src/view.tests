@@ -355,6 +355,17 @@ fn Visit.follow_instructions(edit self) {
     expect @exhibit.world.living.sent is none and @after("b").exhibit.world.living.sent is not none
   }
 
+  if ["arrow keys", "Choose another", "←↑↓→ founder"].any(words => text.contains(words)) {
+    expect @after(right).exhibit.chosen != @exhibit.chosen
+  }
+
+  if text.contains("1-4 seas") { expect @after("1").exhibit.world.seas != @exhibit.world.seas }
+  if text.contains("n next") {
+    expect @after("n").exhibit.world.number > @exhibit.world.number
+  }
+
+  if text.contains("? about") { expect @after("?").exhibit.page == :explanation }
+  if text.contains("Any key closes") { expect @after("n").exhibit.page is none }
   if text.contains("t trace") { expect @after("t").exhibit.highlighted() is not none }
   if text.contains("closes the trace") { expect @after("x").exhibit.page is none }
   if text.contains("q quit") or text.contains("q to quit") { expect @after("q").session.has_quit() }
@@ -384,14 +395,34 @@ fn Visit.take_step(edit self, step: Step) {
   }
 }
 
-test "whatever came before, a key that the screen asks for does what it says" (steps: [Step; 10]) {
-  var visit = Visit.new()
+// In a window this tall, the explanation leaves all of the banner in view.
+const tall = (80, 52)
+
+test "whatever came before, a key that the screen asks for does what it says" (
+  is_tall: Bool,
+  steps: [Step; 10],
+) {
+  set_time_limit(120s)
+  var visit = Visit.new(if is_tall { tall } else { (80, 24) })
   for step in steps {
     visit.take_step(step)
-
-    // The explanation asks for any key, and has its own test.
-    if not visit.text().contains("Press any key") { visit.follow_instructions() }
+    visit.follow_instructions()
   }
+}
+
+test "below the explanation, every kind of banner keeps its facts and asks for nothing in vain" {
+  var visit = Visit.new(tall), kinds = Set<news.Announcement>()
+  visit.press(left + left + " 3")
+  for generation in 0..45 {
+    told = news.banner(visit.exhibit.world, visit.exhibit.chosen, is_running: true)
+    kinds.add(told.kind)
+    var reading = visit.after("?")
+    expect reading.says(told.headline) and reading.says(told.detail.cut('.').0)
+    reading.follow_instructions()
+    visit.press(if generation == 3 { "3n" } else { right + down + "n" })
+  }
+
+  expect kinds.size == news.Announcement.all.size
 }
 
 test "q quits in a window of no size, as a serial line may report" {
