@@ -69,6 +69,8 @@
 - The explanation, a trace and the message that the history is too long to trace are pages. Time
   stands still while one is open, for a minute at most, and the key that closes it does nothing
   else.
+- While the explanation is open, the line of keys says only that any key closes it. The banner keeps
+  its facts, but asks for no key, and doesn't say "Choose another founder."
 - An arrow closes neither a trace nor that message, even with Shift, Ctrl or Alt.
 - A trace's highlight starts on the island with descendants that's farthest from the founder's, the
   western on a tie, on the first descendant as one reads a page. If the line has ended, it starts on

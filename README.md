@@ -168,8 +168,7 @@ colors, is only tested:
   plain model that follows every line. Its drawing, its shortening and its words are read back from
   the screen, and so are where the highlight starts and how it moves.
 - Nothing is drawn in its background's color, with 16 colors or with 256.
-- A key that the screen asks for does what it says. That isn't so while the explanation is open, as
-  REVIEWS.md says.
+- A key that the screen asks for does what it says, and that includes while the explanation is open.
 - A key works after two seconds with no input. That's tried after each kind of code, cut off at
   every byte, and after drawn runs of codes and stray bytes. A paste of a megabyte is ignored on a
   real terminal.

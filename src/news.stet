@@ -28,6 +28,9 @@ pub fn announcement(world: World, founder: Founder) -> Announcement {
 // The two lines of the banner.
 pub data Banner { kind: Announcement, headline: Text, detail: Text }
 
+// The second line is the facts and then the request, which alone may ask for a key.
+data Wording { headline: Text, facts: Text = "", request: Text = "" }
+
 pub fn banner(world: World, founder: Founder, is_running: Bool, has_page: Bool = false) -> Banner {
   claim result.kind == announcement(world, founder)
 
@@ -35,34 +38,41 @@ pub fn banner(world: World, founder: Founder, is_running: Bool, has_page: Bool =
   name = names.founder_in_full(founder)
   family = world.lines[founder]
   reached = "Reached everyone in generation {family.since}."
-  (headline, detail): (Text, Text) = match kind {
-    :just_founded => (
-      "Will {name} become everybody's ancestor?",
-      if is_running {
-        "The founders are pairing off. Choose another with the arrow keys at any time."
-      } else {
-        "Choose a founder with the arrow keys, and press Space to find out."
-      },
-    )
-    :spreading => progress(world, founder, has_page)
-    :ended => (
-      "The line of {name} has ended",
-      "Since generation {family.since}, nobody alive descends from them. Choose another founder.",
-    )
-    :universal => (
-      "{name} is everybody's ancestor!",
-      "{reached} Their genes live on in {family.tally.carriers.with_noun("person", "people")}.",
-    )
+  question = "Will {name} become everybody's ancestor?"
+  Wording { headline, facts, request } = match kind {
+    :just_founded if is_running => Wording {
+      headline: question,
+      facts: "The founders are pairing off.",
+      request: "Choose another with the arrow keys at any time.",
+    }
+    :just_founded => Wording {
+      headline: question,
+      request: "Choose a founder with the arrow keys, and press Space to find out.",
+    }
+    :spreading => progress(world, founder)
+    :ended => Wording {
+      headline: "The line of {name} has ended",
+      facts: "Since generation {family.since}, nobody alive descends from them.",
+      request: "Choose another founder.",
+    }
+    :universal => {
+      carriers = family.tally.carriers.with_noun("person", "people")
+      Wording {
+        headline: "{name} is everybody's ancestor!",
+        facts: "{reached} Their genes live on in {carriers}.",
+      }
+    }
     :ghost => {
       lost_in = family.genes_lost_in else panic("the loss is dated when the last carrier goes")
-      (
-        "{name} is everybody's ancestor, yet nobody carries their genes!",
-        "{reached} Last piece lost in generation {lost_in}.",
-      )
+      Wording {
+        headline: "{name} is everybody's ancestor, yet nobody carries their genes!",
+        facts: "{reached} Last piece lost in generation {lost_in}.",
+      }
     }
   }
 
-  Banner { kind, headline, detail }
+  // While a page is open, a key would only close it.
+  Banner { kind, headline, detail: if has_page { facts } else { "{facts} {request}".trim() } }
 }
 
 fn is_reached(world: World, founder: Founder, island: Island) -> Bool {
@@ -139,31 +149,35 @@ fn barrier(seas: Seas, reached: [Bool]) -> Crossing? {
   none
 }
 
-// The headline and the detail for a family that's still spreading.
-fn progress(world: World, founder: Founder, has_page: Bool) -> (Text, Text) {
+// What's said of a family that's still spreading.
+fn progress(world: World, founder: Founder) -> Wording {
   following = "Following {names.founder_in_full(founder)}"
   has_lost_genes = world.lines[founder].tally.carriers == 0
   reached = List.filled_by(island_count, island => is_reached(world, founder, island))
   if barrier(world.seas, reached) is some(crossing) {
     // The second line has no room for the genes.
-    headline = if has_lost_genes { "{following}, whose genes are gone" } else { following }
-    return (headline, "A closed sea holds the family back. Press {crossing + 1} to open it.")
+    return Wording {
+      headline: if has_lost_genes { "{following}, whose genes are gone" } else { following },
+      facts: "A closed sea holds the family back.",
+      request: "Press {crossing + 1} to open it.",
+    }
   }
 
   count = reached.count(is_there => is_there)
   extent = if count == island_count { "every island" } else { count.with_noun("island", "islands") }
   genes = if has_lost_genes { ", but its founder's genes are gone" } else { "" }
-
-  // While a page is open, b would only close it.
-  can_send = not has_page and world.boat_for(founder) is not none
-  (following, "The family lives on {extent}{genes}.{boat_offer(can_send, has_lost_genes)}")
+  Wording {
+    headline: following,
+    facts: "The family lives on {extent}{genes}.",
+    request: boat_offer(world.boat_for(founder) is not none, has_lost_genes),
+  }
 }
 
 // With the genes, even the shorter offer takes the line to all of 80 columns.
 table boat_offer(can_send: Bool, has_lost_genes: Bool) -> Str {
   false | _     => ""
-  true  | false => " Press b to send a boat."
-  true  | true  => " b sends a boat."
+  true  | false => "Press b to send a boat."
+  true  | true  => "b sends a boat."
 }
 
 spec fn has_fate(world: World, founder: Int, fate: Fate) -> Bool {

@@ -205,6 +205,11 @@ fn compare_with_models(seed: u64, steps: [(Crossing?, Founder?)]) -> Set<Text> {
         detail = banner(world, founder, is_running).detail
         expect detail == detail_from(pasts[founder], world.seas, is_running, has_sent)
         said.add(detail)
+
+        // With a page open, it's the same up to the first word that asks for something.
+        fronts = ["Choose ", "Press ", "b sends "].map(ask => detail.cut_text(ask).0.trim())
+        facts = fronts.min_by(front => front.size)
+        expect banner(world, founder, is_running, has_page: true).detail == facts
       }
     }
 

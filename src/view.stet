@@ -173,6 +173,7 @@ fn banner(shown: news.Banner) {
 
 // The keys that work now, and what each does.
 fn offered_keys(exhibit: App, can_quit: Bool) -> List<(Str, Str)> {
+  if exhibit.page == :explanation { return [("Any key", "closes the explanation")] }
   if exhibit.highlighted() is not none {
     return [("←↑↓→", "choose a person"), ("Any other key", "closes the trace")]
   }
