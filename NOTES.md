@@ -1,10 +1,7 @@
 # Notes
 
-## Open question
-- Should b do anything about a closed sea? The ticket gives its boat the westernmost crossing with
-  descendants on just one shore, and doesn't mention closed ones, which rule 6 lets nobody cross. So
-  b takes the westernmost such crossing that's open. If all are closed, it sends nobody and opens
-  none.
+## Open questions
+None.
 
 ## Rules that must always hold
 1. Every piece of a child's chromosome comes from exactly one parent, at the same position.
@@ -46,7 +43,8 @@
 - What counts is whether a crossing is open as the generation ends. Closing it turns its boats back.
 - b's boat takes the westernmost open crossing that has descendants on one shore and none on the
   other, counting everybody as at home. The sailor is that shore's first descendant, as one reads a
-  page. They settle and are counted like any traveler, and b draws nothing from the seed.
+  page. They settle and are counted like any traveler, and b draws nothing from the seed. If every
+  crossing that would do is closed, b sends nobody and opens none.
 - Whoever was going to sail that way over that crossing stays at home, and the sailor gives up any
   voyage of their own. Other boats are unaffected.
 - One boat can be sent in each generation, and it sails on if another founder is chosen. If its sea

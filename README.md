@@ -20,6 +20,9 @@ two colors, so where the gold would end in the same cell as the pink, it's drawn
 pink or of the cell, whichever is nearer. That's up to three eighths off. In the top row it always
 goes down, by up to six. The bars beside the chart have the true counts.
 
+The chart needs color to tell carriers from descendants. With NO_COLOR, go by the bars, which still
+have both counts.
+
 | Key | What it does |
 |-|-|
 | Arrows | Choose a founder from the roll below the islands, at any time |
