@@ -100,11 +100,8 @@ fn send(program: HostProcess, bytes: [u8], gap: Duration) {
   }
 }
 
-// The explanation may leave the line of keys in view, and a trace replaces it.
-fn has_page(program: HostProcess) -> Bool {
-  screen = screen_of(program)
-  screen.contains(explanation) or not screen.contains("? about")
-}
+// Every page replaces the line of keys.
+fn has_page(program: HostProcess) -> Bool { not screen_of(program).contains("? about") }
 
 // After two seconds of silence, `closing_key` has to close an open page, or else ? has to open one.
 fn expect_a_live_keyboard(program: HostProcess, closing_key: u8 = 'x') {
