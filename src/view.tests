@@ -1,48 +1,14 @@
-// A Session runs the view with no terminal.
 import colors { ColorSupport }
 import extra/tui { Frame }
 import ./cells { Cells }
-
-const left = "\x1b[D"
-const right = "\x1b[C"
-const up = "\x1b[A"
-const down = "\x1b[B"
-
-type Visit { exhibit: App, session: ui.Session, can_quit: Bool }
-
-fn Visit.new(size: (Int, Int) = (80, 24), seed: u64 = 1, can_quit: Bool = true) -> Visit {
-  var visit = Visit { exhibit: App.new(seed), session: ui.Session.new(size), can_quit }
-  _ = visit.frame()
-  visit
-}
-
-fn Visit.frame(edit self) -> Frame {
-  @session.render((edit provider) => with ui.View = edit provider {
-    show(edit @exhibit, @can_quit)
-  })
-}
-
-fn Visit.text(edit self) -> Text { @frame().text() }
-
-fn Visit.press(edit self, keys: Str) {
-  @session.send_keys(keys)
-  _ = @frame()
-}
-
-fn Visit.wait(edit self, time: Duration) {
-  for _ in 0..time.ms() / app.tick.ms() {
-    @session.advance(app.tick)
-    _ = @frame()
-  }
-}
+import ./visits/visit { Visit, down, left, right, up }
 
 test "a generation passes every two and a half seconds" {
-  var visit = Visit.new()
-  visit.press(" ")
+  var visit = Visit.new(keys: " ")
   visit.wait(2400ms)
-  expect visit.text().contains("Generation 0 · year 0")
+  expect visit.says("Generation 0 · year 0")
   visit.wait(100ms)
-  expect visit.text().contains("Generation 1 · year 25")
+  expect visit.says("Generation 1 · year 25")
 }
 
 test "time stands still before Space, and after a second Space" {
@@ -60,9 +26,9 @@ test "the arrows choose a founder at any time, and don't change history" {
   var visit = Visit.new(), untouched = Visit.new()
   visit.exhibit.chosen = 0
   visit.press(right + down)
-  expect visit.text().contains("Dala of Aru")
+  expect visit.says("Dala of Aru")
   visit.press("nnn" + left + left)
-  expect visit.text().contains("Zaneth of Eleth")
+  expect visit.says("Zaneth of Eleth")
   untouched.press("NNN")
   expect visit.exhibit.world.living.parents == untouched.exhibit.world.living.parents
 }
@@ -72,14 +38,13 @@ test "a digit closes its own crossing, and opens it again" {
   var visit = Visit.new(), expected = islands.all_open
   expected[crossing] = false
   visit.press("{crossing + 1}")
-  expect visit.exhibit.world.seas == expected and visit.text().contains("{crossing + 1} closed")
+  expect visit.exhibit.world.seas == expected and visit.says("{crossing + 1} closed")
   visit.press("{crossing + 1}")
-  expect visit.exhibit.world.seas == islands.all_open and not visit.text().contains("closed")
+  expect visit.exhibit.world.seas == islands.all_open and not visit.says("closed")
 }
 
 test "the roll marks each founder's fate" {
-  var visit = Visit.new()
-  visit.press("n".repeat(25))
+  var visit = Visit.new(keys: "n".repeat(25))
   lines = visit.exhibit.world.lines
   text = visit.text()
 
@@ -103,8 +68,7 @@ test "the screen announces a universal ancestor just when the map has nobody els
 }
 
 test "r starts a different world, which waits" {
-  var visit = Visit.new()
-  visit.press(" n")
+  var visit = Visit.new(keys: " n")
   parents = copy visit.exhibit.world.living.parents
   visit.press("r")
   expect visit.exhibit.world.number == 0 and not visit.exhibit.is_running
@@ -123,19 +87,17 @@ test "any key, even one that does nothing, shows that a visitor is there" {
 }
 
 test "? explains the exhibit while time stands still, and the next key only closes it" {
-  var visit = Visit.new()
-  visit.press(" ?")
+  var visit = Visit.new(keys: " ?")
   visit.wait(3s)
-  expect visit.text().contains("What am I looking at?") and visit.text().contains("Press any key")
+  expect visit.says("What am I looking at?") and visit.says("Press any key")
   visit.press(each("n", "q", " ", "?", left))
-  expect not visit.text().contains("What am I looking at?") and not visit.session.has_quit()
+  expect not visit.says("What am I looking at?") and not visit.session.has_quit()
   expect visit.exhibit.world.number == 0 and visit.exhibit.is_running
 }
 
 // The keys are drawn from those that the screen listens for, with some time after each.
 test "whatever is pressed, the banner agrees with the map" (choices: [u8; 24]) {
-  var visit = Visit.new()
-  visit.press("n".repeat(12))
+  var visit = Visit.new(keys: "n".repeat(12))
   for choice in choices {
     events = visit.session.active_events()
     visit.session.send_event(events[choice % events.size])
@@ -152,12 +114,12 @@ test "whatever is pressed, the banner agrees with the map" (choices: [u8; 24]) {
 }
 
 test "a window that's too small says what it needs" {
-  var visit = Visit.new(each((79, 24), (80, 23)))
-  expect visit.text().contains("at least 80 by 24")
+  var visit = Visit.new(size: each((79, 24), (80, 23)))
+  expect visit.says("at least 80 by 24")
 }
 
 test "a screen of any size can be drawn" (columns: u8, rows: u8) {
-  var visit = Visit.new((Int(columns), Int(rows)))
+  var visit = Visit.new(size: (Int(columns), Int(rows)))
   expect visit.frame().rows == rows
 }
 
@@ -179,8 +141,8 @@ fn shows(screen: Cells, corner: (Int, Int), size: (Int, Int), draw: fn(edit Fram
 // Each part's own tests say what it draws. This one checks what the screen gives it to draw.
 test "every part of the screen is about the chosen founder and the living generation" {
   (columns, rows, panel_rows) = each((80, 24, 5), (150, 44, 10))
-  var visit = Visit.new((columns, rows)), kinds = Set<news.Announcement>()
-  visit.press(left + left + "3")
+  var visit = Visit.new(size: (columns, rows), keys: left + left + "3")
+  var kinds = Set<news.Announcement>()
   for generation in 0..45 {
     exhibit = copy visit.exhibit
     (world, founder) = (exhibit.world, exhibit.chosen)
@@ -234,7 +196,7 @@ test "each arrow chooses the founder on that side" {
   var visit = Visit.new()
   visit.exhibit.chosen = 60
   visit.press(key)
-  expect visit.text().contains("Will {name} of Kesi become everybody's ancestor?")
+  expect visit.says("Will {name} of Kesi become everybody's ancestor?")
 }
 
 test "Space and Enter play and pause, and the bottom line says which they'll do" {
@@ -243,14 +205,13 @@ test "Space and Enter play and pause, and the bottom line says which they'll do"
   expect visit.text().lines()[23].trim()
     == "←↑↓→ founder  1-4 seas  Space play   n next  r restart  t trace  ? about  q quit"
   visit.press(key)
-  expect visit.exhibit.is_running and visit.text().contains("Space pause")
+  expect visit.exhibit.is_running and visit.says("Space pause")
   visit.press(key)
-  expect not visit.exhibit.is_running and visit.text().contains("Space play")
+  expect not visit.exhibit.is_running and visit.says("Space play")
 }
 
 test "n gives the next generation its full time, and r opens every sea" {
-  var visit = Visit.new()
-  visit.press(" 13")
+  var visit = Visit.new(keys: " 13")
   visit.wait(2s)
   visit.press("n")
   visit.wait(2400ms)
@@ -260,8 +221,7 @@ test "n gives the next generation its full time, and r opens every sea" {
 }
 
 test "the explanation gives each mark its meaning and its color" {
-  var visit = Visit.new()
-  visit.press(each("?", "h", "H"))
+  var visit = Visit.new(keys: each("?", "h", "H"))
   text = visit.text()
   expect text.contains("120 people live on 5 islands")
     and text.contains("use t to trace a living person")
@@ -269,9 +229,8 @@ test "the explanation gives each mark its meaning and its color" {
   expect text.contains("◆ a descendant who carries a piece of the founder's chromosomes")
   expect text.contains("● a descendant who carries none") and text.contains("○ not a descendant")
 
-  legend = Cells.of(visit.frame())
-    .with_marks("◆●○")
-    .filter(found => { found.style.background == palette.slate })
+  legend =
+    visit.cells().with_marks("◆●○").filter(found => { found.style.background == palette.slate })
 
   expect legend.map(found => (found.mark, found.style.color))
     == [('◆', palette.pink), ('●', palette.gold), ('○', palette.Kinship.unrelated.color)]
@@ -279,14 +238,12 @@ test "the explanation gives each mark its meaning and its color" {
 
 test "in a window that's too small, time goes on and q quits, even if a page was asked for" {
   (key, is_asked_first) = (each("?", "t"), each(true, false))
-  var visit = Visit.new()
-  visit.press(if is_asked_first { " {key}" } else { " " })
-  visit.session.resize((60, 20))
-  _ = visit.frame()
+  var visit = Visit.new(keys: if is_asked_first { " {key}" } else { " " })
+  visit.resize((60, 20))
   for number in 1..=2 {
     if number > 1 or not is_asked_first { visit.press(key) }
     visit.wait(3s)
-    expect visit.exhibit.world.number == number and visit.text().contains("press q")
+    expect visit.exhibit.world.number == number and visit.says("press q")
   }
 
   visit.press("q")
@@ -302,8 +259,9 @@ fn on_terminal(frame: Frame, support: ColorSupport) -> Frame {
 
 test "whatever colors the terminal has, nothing is drawn in the color of its background" {
   support = each(ColorSupport.ansi16, ColorSupport.ansi256)
-  var visit = Visit.new(), kinds = Set<news.Announcement>(), marks = Set<Char>()
-  visit.press(left + left + " ")
+  var visit = Visit.new(keys: left + left + " ")
+  var kinds = Set<news.Announcement>()
+  var marks = Set<Char>()
   for generation in 0..45 {
     visit.wait(500ms)
     kinds.add(news.announcement(visit.exhibit.world, visit.exhibit.chosen))
@@ -325,14 +283,13 @@ test "whatever colors the terminal has, nothing is drawn in the color of its bac
 
 test "once the first generation is under way, the banner no longer asks for Space" {
   var visit = Visit.new()
-  expect visit.text().contains("press Space")
+  expect visit.says("press Space")
   if each(true, false) { visit.press(" ") } else { visit.wait(30s) }
-  expect visit.exhibit.is_running and not visit.text().contains("press Space")
+  expect visit.exhibit.is_running and not visit.says("press Space")
 }
 
 test "in a window that's too small, q quits straight after ? or t" {
-  var visit = Visit.new((60, 20))
-  visit.press(each("?q", "tq"))
+  var visit = Visit.new(size: (60, 20), keys: each("?q", "tq"))
   expect visit.session.has_quit()
 }
 
@@ -375,12 +332,6 @@ fn Visit.offers_b(edit self) -> Bool {
   @says("Press b to send a boat.") or @says("b sends a boat.")
 }
 
-fn Visit.after(self, keys: Str) -> Visit {
-  var visit = copy self
-  visit.press(keys)
-  visit
-}
-
 fn Visit.take_step(edit self, step: Step) {
   match step {
     :space => @press(" ")
@@ -403,7 +354,7 @@ test "whatever came before, a key that the screen asks for does what it says" (
   steps: [Step; 10],
 ) {
   set_time_limit(120s)
-  var visit = Visit.new(if is_tall { tall } else { (80, 24) })
+  var visit = Visit.new(size: if is_tall { tall } else { (80, 24) })
   for step in steps {
     visit.take_step(step)
     visit.follow_instructions()
@@ -411,8 +362,7 @@ test "whatever came before, a key that the screen asks for does what it says" (
 }
 
 test "below the explanation, every kind of banner keeps its facts and asks for nothing in vain" {
-  var visit = Visit.new(tall), kinds = Set<news.Announcement>()
-  visit.press(left + left + " 3")
+  var visit = Visit.new(size: tall, keys: left + left + " 3"), kinds = Set<news.Announcement>()
   for generation in 0..45 {
     told = news.banner(visit.exhibit.world, visit.exhibit.chosen, is_running: true)
     kinds.add(told.kind)
@@ -426,14 +376,13 @@ test "below the explanation, every kind of banner keeps its facts and asks for n
 }
 
 test "q quits in a window of no size, as a serial line may report" {
-  var visit = Visit.new((each(0, 1, 80), each(0, 1, 24)))
-  visit.press("q")
+  var visit = Visit.new(size: (each(0, 1, 80), each(0, 1, 24)), keys: "q")
   expect visit.session.has_quit()
 }
 
 // The eighths of a row that are pink, and those that are gold, in the newest column at 80 by 24.
 fn Visit.newest_column(edit self) -> (Int, Int) {
-  screen = Cells.of(@frame())
+  screen = @cells()
   in_color = List.filled_by(
     25,
     at => (
@@ -450,8 +399,7 @@ fn Visit.has_bars(edit self, descendants: Int, carriers: Int) -> Bool {
 }
 
 test "the chart doesn't lose the genes of a small family, and find them again" {
-  var visit = Visit.new(seed: 5)
-  visit.press("nnnn")
+  var visit = Visit.new(seed: 5, keys: "nnnn")
   expect visit.has_bars(16, 9) and visit.newest_column().0 == 3
   visit.press("n")
   expect visit.has_bars(24, 8) and visit.newest_column().0 == 3
@@ -460,47 +408,42 @@ test "the chart doesn't lose the genes of a small family, and find them again" {
 }
 
 test "the chart doesn't double the carriers of a small family" {
-  var visit = Visit.new(seed: 9)
-  visit.press("nnnn")
+  var visit = Visit.new(seed: 9, keys: "nnnn")
   expect visit.has_bars(21, 8) and visit.newest_column().0 == 3
 }
 
 test "a small family with no carriers is all gold on the chart" {
-  var visit = Visit.new(seed: 5)
-  visit.press("1234" + "n".repeat(60))
+  var visit = Visit.new(seed: 5, keys: "1234" + "n".repeat(60))
   expect visit.has_bars(24, 0) and visit.newest_column() == (0, 7)
 }
 
 test "the banner asks for a sea to be opened, and says that the genes are gone" {
-  var visit = Visit.new(seed: 5)
-  visit.press("1234" + "n".repeat(60))
-  expect visit.text().contains("Following Adun of Dunu, whose genes are gone")
-  expect visit.text().contains("A closed sea holds the family back. Press 3 to open it.")
+  var visit = Visit.new(seed: 5, keys: "1234" + "n".repeat(60))
+  expect visit.says("Following Adun of Dunu, whose genes are gone")
+  expect visit.says("A closed sea holds the family back. Press 3 to open it.")
 }
 
 test "after n, it plays on a minute after the last key" {
-  var visit = Visit.new(seed: 5)
-  visit.press("nnn")
+  var visit = Visit.new(seed: 5, keys: "nnn")
   if each(false, true) {
     visit.wait(50s)
     visit.press(right)
   }
 
   visit.wait(55s)
-  expect visit.text().contains("Generation 3 ") and visit.text().contains("Space play")
+  expect visit.says("Generation 3 ") and visit.says("Space play")
   visit.wait(10s)
-  expect visit.text().contains("Generation 5 ") and visit.text().contains("Space pause")
+  expect visit.says("Generation 5 ") and visit.says("Space pause")
 }
 
 test "an explanation that's left open closes after a minute, and the history plays" {
-  var visit = Visit.new(seed: 5)
-  visit.press("?")
+  var visit = Visit.new(seed: 5, keys: "?")
   visit.wait(55s)
-  expect visit.text().contains("What am I looking at?") and visit.text().contains("Generation 0 ")
+  expect visit.says("What am I looking at?") and visit.says("Generation 0 ")
   visit.wait(10s)
-  expect not visit.text().contains("What am I looking at?") and visit.text().contains("Space pause")
+  expect not visit.says("What am I looking at?") and visit.says("Space pause")
   visit.press(" ")
-  expect visit.text().contains("Generation 2 ") and visit.text().contains("Space play")
+  expect visit.says("Generation 2 ") and visit.says("Space play")
 }
 
 // The clock is run without drawing, which would take most of the time.
@@ -527,9 +470,8 @@ test "in a gallery, the line of keys has no q" {
 
 test "in a gallery, q, Ctrl-C and Ctrl-Z close a page, and show that a visitor is there" {
   key = each("q", "Q", "\x03", "\x1a")
-  var visit = Visit.new(can_quit: false)
-  visit.press(each("n?", "nt") + key)
-  expect not visit.text().contains("What am I looking at?") and visit.text().contains("Space play")
+  var visit = Visit.new(can_quit: false, keys: each("n?", "nt") + key)
+  expect not visit.says("What am I looking at?") and visit.says("Space play")
   visit.wait(1s)
   visit.press(key)
   visit.wait(1m - app.tick)
@@ -553,7 +495,7 @@ test "whatever came before, a gallery offers no q, and has the same history" (st
 
 // The column and row of the one person who's highlighted on the map, at 80 by 24.
 fn Visit.highlight(edit self) -> (Int, Int) {
-  screen = Cells.of(@frame())
+  screen = @cells()
   [one] = screen.with_marks("○●◆").filter(found => found.style.reverse) else panic("not just one")
   expect screen.at(one.column - 1, one.row).mark == '['
   expect screen.at(one.column + 1, one.row).mark == ']'
@@ -565,8 +507,6 @@ const aru = (6, 2)
 const bolo = (22, 3)
 const dunu = (54, 3)
 const eleth = (70, 2)
-
-fn Visit.says(edit self, words: Str) -> Bool { @text().contains(words) }
 
 // The people on the traced line at 80 by 24, with the name of each island that it comes to.
 fn Visit.traced_line(edit self) -> Text {
@@ -584,15 +524,8 @@ fn Visit.traced_line(edit self) -> Text {
   line.trim()
 }
 
-fn Visit.tracing(seed: u64, generations: Int) -> Visit {
-  var visit = Visit.new(seed: seed)
-  visit.press("n".repeat(generations) + "t")
-  visit
-}
-
 test "a trace of the founder themselves, which Space closes without beginning the history" {
-  var visit = Visit.new(seed: 5)
-  visit.press(each("t", "T"))
+  var visit = Visit.new(seed: 5, keys: each("t", "T"))
   expect visit.exhibit.highlighted() == visit.exhibit.chosen and visit.highlight() == (52, 5)
   expect visit.says("They descend from 1 founder, and carry genes of 1.")
   expect visit.traced_line() == "Dunu ◆" and visit.says("Adun of Dunu: 0 generations and no boats.")
@@ -602,7 +535,7 @@ test "a trace of the founder themselves, which Space closes without beginning th
 }
 
 test "a trace of somebody on the next island, and of their neighbor who isn't a descendant" {
-  var visit = Visit.tracing(5, 4)
+  var visit = Visit.new(seed: 5, keys: "n".repeat(4) + "t")
   expect visit.highlight() == eleth
   expect visit.says("They descend from 16 founders, and carry genes of 7.")
   expect visit.traced_line() == "Dunu ◆◆◆◆ Eleth ●"
@@ -617,7 +550,7 @@ test "a trace of somebody on the next island, and of their neighbor who isn't a 
 }
 
 test "a trace starts on the farthest island, and the arrows cross the seas" {
-  var visit = Visit.tracing(5, 17)
+  var visit = Visit.new(seed: 5, keys: "n".repeat(17) + "t")
   expect visit.highlight() == aru and visit.says("from 84 founders, and carry genes of 17.")
   expect visit.says("17 generations and 3 boats.") and visit.says("this line was in generation 4.")
 
@@ -632,7 +565,7 @@ test "a trace starts on the farthest island, and the arrows cross the seas" {
 }
 
 test "a carrier's line is one that the genes came down, though another has fewer boats" {
-  var visit = Visit.tracing(9, 10)
+  var visit = Visit.new(seed: 9, keys: "n".repeat(10) + "t")
   visit.press(up.repeat(5) + left.repeat(24) + right.repeat(3))
   expect visit.highlight() == bolo and visit.says("from 56 founders, and carry genes of 15.")
   expect visit.says("descends from Gilo of Bolo: 10 generations and 2 boats.")
@@ -641,8 +574,7 @@ test "a carrier's line is one that the genes came down, though another has fewer
 }
 
 test "tracing a line that has ended changes neither the founder, the seas nor the history" {
-  var visit = Visit.new(seed: 5)
-  visit.press("n".repeat(17) + right.repeat(3))
+  var visit = Visit.new(seed: 5, keys: "n".repeat(17) + right.repeat(3))
   expect visit.says("The line of Gilun of Dunu has ended")
   visit.press("t")
   expect visit.highlight() == dunu and visit.says("doesn't descend from Gilun of Dunu.")
@@ -655,7 +587,7 @@ test "tracing a line that has ended changes neither the founder, the seas nor th
 }
 
 test "after generation 200 the history is too long to trace, until it starts over" {
-  var visit = Visit.tracing(5, 200)
+  var visit = Visit.new(seed: 5, keys: "n".repeat(200) + "t")
   expect visit.highlight() == aru and visit.says("from 92 founders, and carry genes of 26.")
   expect visit.says("200 generations and 3 boats.") and visit.says("line was in generation 15.")
   expect visit.says("●···●") and visit.says("··· shortened to fit")
@@ -673,15 +605,13 @@ test "after generation 200 the history is too long to trace, until it starts ove
 }
 
 test "behind closed seas, a long line has no boats" {
-  var visit = Visit.new(seed: 5)
-  visit.press("1234" + "n".repeat(60) + "t")
+  var visit = Visit.new(seed: 5, keys: "1234" + "n".repeat(60) + "t")
   expect visit.highlight() == dunu and visit.says("from 18 founders, and carry genes of 10.")
   expect visit.says("60 generations and no boats.") and visit.says("line was in generation 7.")
 }
 
 test "a trace that's left open closes a minute after the last key, and the history plays" {
-  var visit = Visit.new(seed: 5, can_quit: false)
-  visit.press("nnnt")
+  var visit = Visit.new(seed: 5, can_quit: false, keys: "nnnt")
   expect not visit.says("quit") and not visit.text().words().has("q")
   if each(false, true) {
     visit.wait(50s)
@@ -695,8 +625,7 @@ test "a trace that's left open closes a minute after the last key, and the histo
 }
 
 test "the key that closes a trace does nothing else, and an arrow with Shift doesn't close it" {
-  var visit = Visit.new()
-  visit.press("n ")
+  var visit = Visit.new(keys: "n ")
   visit.wait(1s)
   before = visit.text()
   visit.press("t\x1b[1;2C")
@@ -707,14 +636,12 @@ test "the key that closes a trace does nothing else, and an arrow with Shift doe
 }
 
 test "a trace brings the travelers home, and otherwise leaves the map as it is" {
-  var visit = Visit.new(each((80, 24), (103, 31), (150, 44)))
-  visit.press("nn2 ")
-  at_home =
-    Cells.of(visit.frame()).with_marks("○●◆╳").filter(one => one.style.background != palette.night)
+  var visit = Visit.new(size: each((80, 24), (103, 31), (150, 44)), keys: "nn2 ")
+  at_home = visit.cells().with_marks("○●◆╳").filter(one => one.style.background != palette.night)
   visit.wait(1s)
   expect visit.says("«") or visit.text().count("»") > 1
   visit.press("t")
-  on_map = Cells.of(visit.frame()).with_marks("○●◆╳«»").filter(one => {
+  on_map = visit.cells().with_marks("○●◆╳«»").filter(one => {
     one.style.background == palette.grass or one.style.background == palette.deep_water
   })
 
@@ -761,9 +688,8 @@ test "the longest trace of the longest name is whole, and can be seen with 16 co
 }
 
 test "a trace can be drawn in a window of any size, or else it closes" (columns: u8, rows: u8) {
-  var visit = Visit.tracing(5, 8)
-  visit.session.resize((Int(columns), Int(rows)))
-  _ = visit.frame()
+  var visit = Visit.new(seed: 5, keys: "n".repeat(8) + "t")
+  visit.resize((Int(columns), Int(rows)))
   visit.wait(app.tick)
   expect (visit.exhibit.page is not none) == (columns >= 80 and rows >= 24)
   expect visit.says("Boat: Dunu to Kesi in generation 7.") == (visit.exhibit.page is not none)
@@ -771,13 +697,13 @@ test "a trace can be drawn in a window of any size, or else it closes" (columns:
 
 // How many descendants are standing on each island at 80 by 24, from Aru to Eleth.
 fn Visit.family(edit self) -> List<Int> {
-  ashore = Cells.of(@frame()).with_marks("●◆").filter(one => one.style.background == palette.grass)
+  ashore = @cells().with_marks("●◆").filter(one => one.style.background == palette.grass)
   List.filled_by(5, island => ashore.count(one => one.column / 16 == island))
 }
 
 // The column of each boat with a carrier aboard, at 80 by 24, and the boat as it's drawn.
 fn Visit.pink_boats(edit self) -> List<(Int, Text)> {
-  screen = Cells.of(@frame())
+  screen = @cells()
   aboard = screen.with_marks("◆").filter(one => one.style == bold(palette.pink, palette.deep_water))
   aboard.map(one => {
     is_eastward = screen.at(one.column + 1, one.row).mark == '»'
@@ -786,16 +712,10 @@ fn Visit.pink_boats(edit self) -> List<(Int, Text)> {
   })
 }
 
-fn Visit.mark_at(edit self, cell: (Int, Int)) -> Char { Cells.of(@frame()).at(cell.0, cell.1).mark }
-
-fn Visit.after_keys(seed: u64, keys: Str) -> Visit {
-  var visit = Visit.new(seed: seed)
-  visit.press(keys)
-  visit
-}
+fn Visit.mark_at(edit self, cell: (Int, Int)) -> Char { @cells().at(cell.0, cell.1).mark }
 
 test "b puts the founder in a boat at once, and their children are born on the next island" {
-  var visit = Visit.after_keys(5, "b")
+  var visit = Visit.new(seed: 5, keys: "b")
   expect visit.pink_boats() == [(50, "«◆")] and visit.family() == [0, 0, 0, 0, 0]
   expect visit.says("Generation 0 ") and visit.says("Space play")
   visit.press("n")
@@ -805,7 +725,7 @@ test "b puts the founder in a boat at once, and their children are born on the n
 }
 
 test "B sends the first descendant on the shore, and whoever was going that way stays at home" {
-  var visit = Visit.after_keys(5, "nn")
+  var visit = Visit.new(seed: 5, keys: "nn")
   expect visit.mark_at((58, 5)) == '◆' and visit.after("n").says("sailed 14 of")
   expect visit.says("The family lives on 1 island. Press b to send a boat.")
   visit.press("B")
@@ -816,7 +736,7 @@ test "B sends the first descendant on the shore, and whoever was going that way 
 }
 
 test "a sailor who was going to sail the other way gives that up" {
-  var visit = Visit.after_keys(15, "n")
+  var visit = Visit.new(seed: 15, keys: "n")
   expect visit.exhibit.world.living.voyages.has(islands.Voyage { traveler: 71, to: 3 })
   expect visit.mark_at((44, 5)) == '◆'
   visit.press("b")
@@ -827,24 +747,25 @@ test "a sailor who was going to sail the other way gives that up" {
 }
 
 test "a sailor may have no children" {
-  var visit = Visit.after_keys(5, "nnnnbn")
+  var visit = Visit.new(seed: 5, keys: "nnnnbn")
   expect visit.family() == [0, 0, 0, 21, 4] and visit.says("sailed 25 of")
   expect visit.says("The family lives on 2 islands. Press b to send a boat.")
 }
 
 test "a boat sails on if another founder is chosen, and no second one is sent" {
-  expect Visit.after_keys(5, "b{right}b{left}n").text() == Visit.after_keys(5, "bn").text()
+  expect Visit.new(seed: 5, keys: "b{right}b{left}n").text()
+    == Visit.new(seed: 5, keys: "bn").text()
 }
 
 test "a boat in each generation takes the family to every island" {
-  var visit = Visit.after_keys(5, "bn".repeat(9))
+  var visit = Visit.new(seed: 5, keys: "bn".repeat(9))
   expect visit.family() == [20, 24, 5, 6, 1] and visit.says("sailed 45 of")
   expect visit.says("The family lives on every island, but its founder's genes are gone.")
   expect not visit.offers_b()
 }
 
 test "neither everybody's ancestor nor a line that has ended sends anybody" {
-  var visit = Visit.after_keys(5, "n".repeat(17) + "b")
+  var visit = Visit.new(seed: 5, keys: "n".repeat(17) + "b")
   expect visit.says("Adun of Dunu is everybody's ancestor")
   visit.press(right.repeat(3) + "b")
   expect visit.says("The line of Gilun of Dunu has ended")
@@ -854,27 +775,27 @@ test "neither everybody's ancestor nor a line that has ended sends anybody" {
 }
 
 test "on an open page, b only closes it" {
-  var visit = Visit.after_keys(5, "?btbn")
+  var visit = Visit.new(seed: 5, keys: "?btbn")
   expect visit.family() == [0, 0, 0, 2, 0] and visit.says("sailed 5 of")
 }
 
 test "b takes the other crossing if one is closed, and sends nobody if both are" {
-  expect Visit.after_keys(5, "3b").pink_boats() == [(62, "◆»")]
-  expect Visit.after_keys(5, "34b34nnn").text() == Visit.after_keys(5, "nnn").text()
+  expect Visit.new(seed: 5, keys: "3b").pink_boats() == [(62, "◆»")]
+  expect Visit.new(seed: 5, keys: "34b34nnn").text() == Visit.new(seed: 5, keys: "nnn").text()
 
   // A b that sent nobody hasn't used up the generation's boat.
-  expect Visit.after_keys(5, "34b3b").pink_boats() == [(50, "«◆")]
+  expect Visit.new(seed: 5, keys: "34b3b").pink_boats() == [(50, "«◆")]
 }
 
 test "closing its sea turns a sent boat back, until the sea is opened again" {
-  var visit = Visit.after_keys(5, "b3b")
+  var visit = Visit.new(seed: 5, keys: "b3b")
   expect visit.pink_boats().is_empty() and visit.family() == [0, 0, 0, 1, 0]
   expect visit.after("n").family()[2] == 0
-  expect visit.after("3n").text() == Visit.after_keys(5, "bn").text()
+  expect visit.after("3n").text() == Visit.new(seed: 5, keys: "bn").text()
 }
 
 test "a trace brings a sent boat's sailor home, and they sail on when it closes" {
-  var visit = Visit.after_keys(5, "bt")
+  var visit = Visit.new(seed: 5, keys: "bt")
   expect visit.highlight() == (52, 5) and visit.pink_boats().is_empty()
   visit.press("x")
   expect visit.pink_boats() == [(50, "«◆")]
@@ -882,7 +803,7 @@ test "a trace brings a sent boat's sailor home, and they sail on when it closes"
 
 test "while it plays, b leaves the clock alone, and the boat lands as the generation ends" {
   wait = each(0s, 400ms, 1s, 2400ms)
-  var visit = Visit.after_keys(5, " ")
+  var visit = Visit.new(seed: 5, keys: " ")
   visit.wait(wait)
   visit.press("b")
   expect visit.pink_boats().size == 1 and visit.says("Space pause")
@@ -893,15 +814,14 @@ test "while it plays, b leaves the clock alone, and the boat lands as the genera
 }
 
 test "the longest banner that offers b is whole" {
-  var visit = Visit.after_keys(5, "1234" + "n".repeat(60) + "1234bn")
+  var visit = Visit.new(seed: 5, keys: "1234" + "n".repeat(60) + "1234bn")
   expect visit.family().map(count => count > 0) == [false, false, true, true, true]
   expect visit.text().lines()[15]
     == "The family lives on 3 islands, but its founder's genes are gone. b sends a boat."
 }
 
 test "a banner that shows below the explanation doesn't offer b, which would only close it" {
-  var visit = Visit.new((80, 70), seed: 5)
-  visit.press("nn?")
+  var visit = Visit.new(size: (80, 70), seed: 5, keys: "nn?")
   expect visit.says("The family lives on 1 island.") and not visit.offers_b()
   visit.press("b")
   expect visit.offers_b()
@@ -911,7 +831,7 @@ test "a banner that shows below the explanation doesn't offer b, which would onl
 // the lower. They're counted from 1, and the second chromosome's from 101.
 fn Visit.lights(edit self, title: Str) -> (List<Int>, List<Int>) {
   row = @text().lines().find_where(line => line.contains(title)) else panic("there's no {title}")
-  screen = Cells.of(@frame())
+  screen = @cells()
   var upper = List<Int>(), lower = List<Int>()
   for at in 0..37 {
     piece = if at < 21 { at + 1 } else { at + 79 }
@@ -928,19 +848,19 @@ fn pieces(first: Int, last: Int) -> List<Int> {
 }
 
 test "the top carrier has none of the pieces that everybody has lost" {
-  var visit = Visit.after_keys(5, "n".repeat(9))
+  var visit = Visit.new(seed: 5, keys: "n".repeat(9))
   expect visit.lights("Genes left") == ([], pieces(5, 21) + pieces(101, 103))
   (upper, lower) = visit.lights("Top carrier")
   expect upper.is_empty() and (lower == pieces(5, 18) or lower == pieces(8, 21))
 }
 
 test "the top carrier's lights are in the halves that the founder had them in" {
-  var visit = Visit.after_keys(38, "nnn")
+  var visit = Visit.new(seed: 38, keys: "nnn")
   expect visit.lights("Top carrier") == (pieces(1, 2) + pieces(110, 115), pieces(3, 19))
 }
 
 test "somebody with 7 of the founder's pieces beats somebody with 11 copies of 6" {
-  var visit = Visit.after_keys(38, "nnn12" + "n".repeat(12))
+  var visit = Visit.new(seed: 38, keys: "nnn12" + "n".repeat(12))
   title = each("Genes left", "Top carrier")
   expect visit.has_bars(96, 20) and visit.lights(title) == (pieces(101, 106) + [115], [])
 }
@@ -948,7 +868,7 @@ test "somebody with 7 of the founder's pieces beats somebody with 11 copies of 6
 fn Visit.banner_detail(edit self) -> Text { @text().lines()[15].trim() }
 
 test "a closed sea isn't blamed while the family can get to its far shore another way" {
-  var visit = Visit.after_keys(38, "nnn1")
+  var visit = Visit.new(seed: 38, keys: "nnn1")
   expect visit.family().map(count => count > 0) == [true, false, true, false, false]
   expect visit.banner_detail() == "The family lives on 2 islands. Press b to send a boat."
   visit.press("2")
@@ -956,7 +876,7 @@ test "a closed sea isn't blamed while the family can get to its far shore anothe
 }
 
 test "a closed sea is blamed for shutting a family out of an island in its midst" {
-  var visit = Visit.after_keys(38, "nnn12" + "n".repeat(12))
+  var visit = Visit.new(seed: 38, keys: "nnn12" + "n".repeat(12))
   expect visit.has_bars(96, 20)
   expect visit.banner_detail() == "A closed sea holds the family back. Press 1 to open it."
   visit.press("2")
@@ -964,8 +884,7 @@ test "a closed sea is blamed for shutting a family out of an island in its midst
 }
 
 test "below the explanation, the banner blames a closed sea, and no key is offered" {
-  var visit = Visit.new((80, 48), seed: 5)
-  visit.press("nn3")
+  var visit = Visit.new(size: (80, 48), seed: 5, keys: "nn3")
   before = visit.text()
   visit.press("?")
   expect visit.text().lines()[34].trim() == "A closed sea holds the family back."
@@ -976,8 +895,7 @@ test "below the explanation, the banner blames a closed sea, and no key is offer
 
 test "below the explanation, the founders' banner asks for neither Space nor the arrows" {
   (keys, detail) = each(("?", ""), (" ?", "The founders are pairing off."))
-  var visit = Visit.new((120, 50), seed: 5)
-  visit.press(keys)
+  var visit = Visit.new(size: (120, 50), seed: 5, keys: keys)
   expect visit.text().lines()[35].trim() == "Will Adun of Dunu become everybody's ancestor?"
   expect visit.text().lines()[36].trim() == detail
 }

@@ -1,0 +1,62 @@
+// A visit runs the view with no terminal, so that a test can press keys and read the screen.
+import extra/term_ui as ui
+import extra/tui { Frame }
+import ../app { App }
+import ../cells { Cells }
+import ../view
+
+pub const left = "\x1b[D"
+pub const right = "\x1b[C"
+pub const up = "\x1b[A"
+pub const down = "\x1b[B"
+
+pub data Visit { exhibit: App, session: ui.Session, can_quit: Bool }
+
+// Starts the exhibit, and presses these keys.
+pub fn Visit.new(
+  size: (Int, Int) = (80, 24),
+  seed: u64 = 1,
+  can_quit: Bool = true,
+  keys: Str = "",
+) -> Visit {
+  var visit = Visit { exhibit: App.new(seed), session: ui.Session.new(size), can_quit }
+  _ = visit.frame()
+  visit.press(keys)
+  visit
+}
+
+pub fn Visit.press(edit self, keys: Str) {
+  @session.send_keys(keys)
+  _ = @frame()
+}
+
+// Tries these keys on a copy of the visit.
+pub fn Visit.after(self, keys: Str) -> Visit {
+  var visit = copy self
+  visit.press(keys)
+  visit
+}
+
+pub fn Visit.wait(edit self, time: Duration) {
+  for _ in 0..time.ms() / app.tick.ms() {
+    @session.advance(app.tick)
+    _ = @frame()
+  }
+}
+
+pub fn Visit.resize(edit self, size: (Int, Int)) {
+  @session.resize(size)
+  _ = @frame()
+}
+
+pub fn Visit.frame(edit self) -> Frame {
+  @session.render((edit provider) => with ui.View = edit provider {
+    view.show(edit @exhibit, @can_quit)
+  })
+}
+
+pub fn Visit.cells(edit self) -> Cells { Cells.of(@frame()) }
+
+pub fn Visit.text(edit self) -> Text { @frame().text() }
+
+pub fn Visit.says(edit self, words: Str) -> Bool { @text().contains(words) }
