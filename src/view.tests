@@ -1,6 +1,7 @@
 import colors { ColorSupport }
 import extra/tui { Frame }
 import ./cells { Cells }
+import ./visits/parts { chart_column, panel_column }
 import ./visits/visit { Visit, down, left, right, up }
 
 test "a generation passes every two and a half seconds" {
@@ -123,8 +124,9 @@ test "a screen of any size can be drawn" (columns: u8, rows: u8) {
   expect visit.frame().rows == rows
 }
 
-// Whether all that `draw` puts in a frame of this size is on the screen, from this corner.
-fn shows(screen: Cells, corner: (Int, Int), size: (Int, Int), draw: fn(edit Frame)) -> Bool {
+// Whether all that `draw` puts in a frame is on the screen, from `corner` up to `end`.
+fn shows(screen: Cells, corner: (Int, Int), end: (Int, Int), draw: fn(edit Frame)) -> Bool {
+  size = (end.0 - corner.0, end.1 - corner.1)
   var frame = Frame.new(size)
   draw(edit frame)
   part = Cells.of(frame)
@@ -140,46 +142,36 @@ fn shows(screen: Cells, corner: (Int, Int), size: (Int, Int), draw: fn(edit Fram
 
 // Each part's own tests say what it draws. This one checks what the screen gives it to draw.
 test "every part of the screen is about the chosen founder and the living generation" {
-  (columns, rows, panel_rows) = each((80, 24, 5), (150, 44, 10))
-  var visit = Visit.new(size: (columns, rows), keys: left + left + "3")
+  (columns, height) = each((80, 24), (150, 44))
+  var visit = Visit.new(size: (columns, height), keys: left + left + "3")
   var kinds = Set<news.Announcement>()
   for generation in 0..45 {
-    exhibit = copy visit.exhibit
+    (exhibit, screen, rows) = (copy visit.exhibit, visit.cells(), visit.rows())
     (world, founder) = (exhibit.world, exhibit.chosen)
-    frame = visit.frame()
-    (screen, text) = (Cells.of(frame), frame.text())
-    lines = text.lines()
-    panel_top = rows - 2 - panel_rows
-    map_rows = panel_top - 8
+    year = (25 * generation).with_commas()
+    expect visit.row(rows.title).ends_with("Generation {generation} · year {year}")
+    expect shows(screen, (0, rows.map), (columns, rows.labels), (edit part) => {
+      sea_map.draw(edit part, exhibit)
+    })
 
-    expect lines[0].ends_with("Generation {generation} · year {(25 * generation).with_commas()}")
-    expect shows(
-      screen,
-      (0, 1),
-      (columns, map_rows),
-      (edit part) => sea_map.draw(edit part, exhibit),
-    )
-    expect shows(
-      screen,
-      (0, map_rows + 2),
-      (columns, 3),
-      (edit part) => roll.draw(edit part, exhibit),
-    )
-    expect shows(screen, (1, panel_top), (53, panel_rows), (edit part) => {
+    expect shows(screen, (0, rows.roll), (columns, rows.headline), (edit part) => {
+      roll.draw(edit part, exhibit)
+    })
+
+    expect shows(screen, (panel_column, rows.panel), (chart_column, rows.news), (edit part) => {
       panel.draw(edit part, world, founder)
     })
 
-    expect shows(screen, (54, panel_top), (columns - 55, panel_rows), (edit part) => {
+    expect shows(screen, (chart_column, rows.panel), (columns - 1, rows.news), (edit part) => {
       chart.draw(edit part, world.lines[founder].history, generation)
     })
 
-    expect lines[rows - 2].trim() == news.bulletin(world)
+    expect visit.row(rows.news) == news.bulletin(world)
 
     told = news.banner(world, founder, exhibit.is_running)
     kinds.add(told.kind)
-    expect lines[panel_top - 3].trim() == told.headline
-      and lines[panel_top - 2].trim() == told.detail
-    expect screen.at(columns / 2, panel_top - 3).style.background == match told.kind {
+    expect visit.headline() == told.headline and visit.detail() == told.detail
+    expect screen.at(columns / 2, rows.headline).style.background == match told.kind {
       :just_founded | :spreading => palette.night
       :ended => palette.maroon
       :universal | :ghost => palette.gold
@@ -202,7 +194,7 @@ test "each arrow chooses the founder on that side" {
 test "Space and Enter play and pause, and the bottom line says which they'll do" {
   key = each(" ", "\r")
   var visit = Visit.new()
-  expect visit.text().lines()[23].trim()
+  expect visit.key_line()
     == "←↑↓→ founder  1-4 seas  Space play   n next  r restart  t trace  ? about  q quit"
   visit.press(key)
   expect visit.exhibit.is_running and visit.says("Space pause")
@@ -380,22 +372,22 @@ test "q quits in a window of no size, as a serial line may report" {
   expect visit.session.has_quit()
 }
 
-// The eighths of a row that are pink, and those that are gold, in the newest column at 80 by 24.
+// The eighths of a row that are pink, and those that are gold, in the chart's newest column.
 fn Visit.newest_column(edit self) -> (Int, Int) {
-  screen = @cells()
-  in_color = List.filled_by(
-    25,
-    at => (
-      screen.eighths_of(palette.pink, 54 + at, 17, 21),
-      screen.eighths_of(palette.gold, 54 + at, 17, 21),
-    ),
-  )
-  in_color.last_where(column => column != (0, 0)) else panic("the chart is empty")
+  (screen, rows) = (@cells(), @rows())
+  axis_row = rows.news - 1
+  for column in reverse chart_column..@frame().columns - 1 {
+    pink = screen.eighths_of(palette.pink, column, rows.panel, axis_row)
+    gold = screen.eighths_of(palette.gold, column, rows.panel, axis_row)
+    if pink + gold > 0 { return (pink, gold) }
+  }
+
+  panic("the chart is empty")
 }
 
 fn Visit.has_bars(edit self, descendants: Int, carriers: Int) -> Bool {
-  lines = @text().lines().map(row => Text(row))
-  lines[17].contains(" {descendants} of 120") and lines[18].contains(" {carriers} of 120")
+  top = @rows().panel
+  @row(top).contains(" {descendants} of 120") and @row(top + 1).contains(" {carriers} of 120")
 }
 
 test "the chart doesn't lose the genes of a small family, and find them again" {
@@ -464,7 +456,7 @@ test "however a visitor leaves it, time never stands still for over a minute" (s
 
 test "in a gallery, the line of keys has no q" {
   var visit = Visit.new(can_quit: false)
-  expect visit.text().lines()[23].trim()
+  expect visit.key_line()
     == "←↑↓→ founder  1-4 seas  Space play   n next  r restart  t trace  ? about"
 }
 
@@ -489,7 +481,10 @@ test "whatever came before, a gallery offers no q, and has the same history" (st
     text = gallery.text()
     expect not text.contains("quit") and not text.words().has("q")
     expect not gallery.after("qQ").session.has_quit()
-    if gallery.frame().columns == 80 { expect text.lines()[..23] == home.text().lines()[..23] }
+    if gallery.frame().columns == 80 {
+      key_row = gallery.rows().keys
+      expect text.lines()[..key_row] == home.text().lines()[..key_row]
+    }
   }
 }
 
@@ -508,15 +503,12 @@ const bolo = (22, 3)
 const dunu = (54, 3)
 const eleth = (70, 2)
 
-// The people on the traced line at 80 by 24, with the name of each island that it comes to.
+// The people on the traced line, with the name of each island that it comes to.
 fn Visit.traced_line(edit self) -> Text {
-  frame = @frame()
+  top = @rows().lanes
   var line = "", lane = 0
-  for one in Cells.of(frame).with_marks("◆●").filter(found => 13 <= found.row < 18) {
-    if one.row != lane {
-      line.add(" {frame.text().lines()[one.row].words().first() else ""} ")
-    }
-
+  for one in @cells().with_marks("◆●").filter(found => top <= found.row < top + 5) {
+    if one.row != lane { line.add(" {@row(one.row).words().first() else ""} ") }
     line.push_char(one.mark)
     lane = one.row
   }
@@ -529,7 +521,7 @@ test "a trace of the founder themselves, which Space closes without beginning th
   expect visit.exhibit.highlighted() == visit.exhibit.chosen and visit.highlight() == (52, 5)
   expect visit.says("They descend from 1 founder, and carry genes of 1.")
   expect visit.traced_line() == "Dunu ◆" and visit.says("Adun of Dunu: 0 generations and no boats.")
-  expect visit.text().lines()[23].trim() == "←↑↓→ choose a person  Any other key closes the trace"
+  expect visit.key_line() == "←↑↓→ choose a person  Any other key closes the trace"
   visit.press(" ")
   expect visit.says("press Space to find out") and not visit.exhibit.is_running
 }
@@ -593,7 +585,7 @@ test "after generation 200 the history is too long to trace, until it starts ove
   expect visit.says("●···●") and visit.says("··· shortened to fit")
   visit.press("xn t")
   expect visit.says("This history is too long to trace.") and not visit.says("[")
-  expect visit.text().lines()[23].trim() == "Any key but an arrow closes this message"
+  expect visit.key_line() == "Any key but an arrow closes this message"
   message = visit.text()
   visit.press(right)
   visit.wait(3s)
@@ -816,7 +808,7 @@ test "while it plays, b leaves the clock alone, and the boat lands as the genera
 test "the longest banner that offers b is whole" {
   var visit = Visit.new(seed: 5, keys: "1234" + "n".repeat(60) + "1234bn")
   expect visit.family().map(count => count > 0) == [false, false, true, true, true]
-  expect visit.text().lines()[15]
+  expect visit.detail()
     == "The family lives on 3 islands, but its founder's genes are gone. b sends a boat."
 }
 
@@ -827,68 +819,73 @@ test "a banner that shows below the explanation doesn't offer b, which would onl
   expect visit.offers_b()
 }
 
-// The pieces that are lit in the upper halves of a row of chromosomes at 80 by 24, and those in
-// the lower. They're counted from 1, and the second chromosome's from 101.
-fn Visit.lights(edit self, title: Str) -> (List<Int>, List<Int>) {
+// Chromosomes and their pieces are counted from 1.
+data Light { chromosome: Int, piece: Int }
+
+// The lights in the upper halves of a row of chromosomes, and those in the lower.
+fn Visit.lights(edit self, title: Str) -> (List<Light>, List<Light>) {
   row = @text().lines().find_where(line => line.contains(title)) else panic("there's no {title}")
   screen = @cells()
-  var upper = List<Int>(), lower = List<Int>()
-  for at in 0..37 {
-    piece = if at < 21 { at + 1 } else { at + 79 }
-    mark = screen.at(15 + at, row).mark
-    if mark is '▀' | '█' { upper.push(piece) }
-    if mark is '▄' | '█' { lower.push(piece) }
+  var upper = List<Light>(), lower = List<Light>()
+  for nth, (start, size) in parts.chromosomes {
+    for at in 0..size {
+      light = Light { chromosome: nth + 1, piece: at + 1 }
+      mark = screen.at(panel_column + start + at, row).mark
+      if mark is '▀' | '█' { upper.push(light) }
+      if mark is '▄' | '█' { lower.push(light) }
+    }
   }
 
   (upper, lower)
 }
 
-fn pieces(first: Int, last: Int) -> List<Int> {
-  List.filled_by(last - first + 1, nth => first + nth)
+fn pieces(chromosome: Int, from: Int, to: Int) -> List<Light> {
+  List.filled_by(to - from + 1, nth => Light { chromosome, piece: from + nth })
 }
 
 test "the top carrier has none of the pieces that everybody has lost" {
   var visit = Visit.new(seed: 5, keys: "n".repeat(9))
-  expect visit.lights("Genes left") == ([], pieces(5, 21) + pieces(101, 103))
+  expect visit.lights("Genes left") == ([], pieces(1, from: 5, to: 21) + pieces(2, from: 1, to: 3))
   (upper, lower) = visit.lights("Top carrier")
-  expect upper.is_empty() and (lower == pieces(5, 18) or lower == pieces(8, 21))
+  expect upper.is_empty()
+    and (lower == pieces(1, from: 5, to: 18) or lower == pieces(1, from: 8, to: 21))
 }
 
 test "the top carrier's lights are in the halves that the founder had them in" {
   var visit = Visit.new(seed: 38, keys: "nnn")
-  expect visit.lights("Top carrier") == (pieces(1, 2) + pieces(110, 115), pieces(3, 19))
+  expect visit.lights("Top carrier")
+    == (pieces(1, from: 1, to: 2) + pieces(2, from: 10, to: 15), pieces(1, from: 3, to: 19))
 }
 
 test "somebody with 7 of the founder's pieces beats somebody with 11 copies of 6" {
   var visit = Visit.new(seed: 38, keys: "nnn12" + "n".repeat(12))
   title = each("Genes left", "Top carrier")
-  expect visit.has_bars(96, 20) and visit.lights(title) == (pieces(101, 106) + [115], [])
+  expect visit.has_bars(96, 20)
+    and visit.lights(title) == (pieces(2, from: 1, to: 6) + pieces(2, from: 15, to: 15), [])
 }
-
-fn Visit.banner_detail(edit self) -> Text { @text().lines()[15].trim() }
 
 test "a closed sea isn't blamed while the family can get to its far shore another way" {
   var visit = Visit.new(seed: 38, keys: "nnn1")
   expect visit.family().map(count => count > 0) == [true, false, true, false, false]
-  expect visit.banner_detail() == "The family lives on 2 islands. Press b to send a boat."
+  expect visit.detail() == "The family lives on 2 islands. Press b to send a boat."
   visit.press("2")
-  expect visit.banner_detail() == "A closed sea holds the family back. Press 1 to open it."
+  expect visit.detail() == "A closed sea holds the family back. Press 1 to open it."
 }
 
 test "a closed sea is blamed for shutting a family out of an island in its midst" {
   var visit = Visit.new(seed: 38, keys: "nnn12" + "n".repeat(12))
   expect visit.has_bars(96, 20)
-  expect visit.banner_detail() == "A closed sea holds the family back. Press 1 to open it."
+  expect visit.detail() == "A closed sea holds the family back. Press 1 to open it."
   visit.press("2")
-  expect visit.banner_detail() == "The family lives on 4 islands. Press b to send a boat."
+  expect visit.detail() == "The family lives on 4 islands. Press b to send a boat."
 }
 
 test "below the explanation, the banner blames a closed sea, and no key is offered" {
   var visit = Visit.new(size: (80, 48), seed: 5, keys: "nn3")
   before = visit.text()
   visit.press("?")
-  expect visit.text().lines()[34].trim() == "A closed sea holds the family back."
-  expect visit.text().lines()[47].trim() == "Any key closes the explanation"
+  expect visit.detail() == "A closed sea holds the family back."
+  expect visit.key_line() == "Any key closes the explanation"
   visit.press("3")
   expect visit.text() == before and visit.says("3 closed") and visit.says("Press 3 to open it.")
 }
@@ -896,6 +893,6 @@ test "below the explanation, the banner blames a closed sea, and no key is offer
 test "below the explanation, the founders' banner asks for neither Space nor the arrows" {
   (keys, detail) = each(("?", ""), (" ?", "The founders are pairing off."))
   var visit = Visit.new(size: (120, 50), seed: 5, keys: keys)
-  expect visit.text().lines()[35].trim() == "Will Adun of Dunu become everybody's ancestor?"
-  expect visit.text().lines()[36].trim() == detail
+  expect visit.headline() == "Will Adun of Dunu become everybody's ancestor?"
+  expect visit.detail() == detail
 }

@@ -4,6 +4,7 @@ import extra/tui { Frame }
 import ../app { App }
 import ../cells { Cells }
 import ../view
+import ./parts { Rows }
 
 pub const left = "\x1b[D"
 pub const right = "\x1b[C"
@@ -60,3 +61,14 @@ pub fn Visit.cells(edit self) -> Cells { Cells.of(@frame()) }
 pub fn Visit.text(edit self) -> Text { @frame().text() }
 
 pub fn Visit.says(edit self, words: Str) -> Bool { @text().contains(words) }
+
+pub fn Visit.rows(edit self) -> Rows { Rows.of(@frame().rows) }
+
+// The text of one row, without the spaces around it.
+pub fn Visit.row(edit self, number: Int) -> Text { @text().lines()[number].trim() }
+
+pub fn Visit.headline(edit self) -> Text { @row(@rows().headline) }
+
+pub fn Visit.detail(edit self) -> Text { @row(@rows().detail) }
+
+pub fn Visit.key_line(edit self) -> Text { @row(@rows().keys) }
