@@ -1,6 +1,13 @@
 // Reads a frame back a cell at a time, so that tests can see where things are, and in what colors.
 import extra/tui { Color, Frame, Style }
 
+// What a terminal of 80 by 24 shows after this output.
+pub fn replay(output: [u8]) -> Frame {
+  var pane = tui.Pane.new(80, 24, 0)
+  _ = pane.push(output)
+  pane.frame(0)
+}
+
 pub data Cell { mark: Char = ' ', style: Style = Style {} }
 
 pub type Cells { rows: List<List<Cell>> }

@@ -1,7 +1,8 @@
 import colors { ColorSupport }
 import extra/tui { Frame }
-import ./cells { Cells }
+import ./cells { Cells, replay }
 import ./visits/parts { chart_column, panel_column }
+import ./visits/tour { take_tour }
 import ./visits/visit { Visit, down, left, right, up }
 
 test "a generation passes every two and a half seconds" {
@@ -143,9 +144,8 @@ fn shows(screen: Cells, corner: (Int, Int), end: (Int, Int), draw: fn(edit Frame
 // Each part's own tests say what it draws. This one checks what the screen gives it to draw.
 test "every part of the screen is about the chosen founder and the living generation" {
   (columns, height) = each((80, 24), (150, 44))
-  var visit = Visit.new(size: (columns, height), keys: left + left + "3")
-  var kinds = Set<news.Announcement>()
-  for generation in 0..45 {
+  var tourist = Visit.new(size: (columns, height))
+  take_tour(edit tourist, (edit visit, generation) => {
     (exhibit, screen, rows) = (copy visit.exhibit, visit.cells(), visit.rows())
     (world, founder) = (exhibit.world, exhibit.chosen)
     year = (25 * generation).with_commas()
@@ -169,18 +169,13 @@ test "every part of the screen is about the chosen founder and the living genera
     expect visit.row(rows.news) == news.bulletin(world)
 
     told = news.banner(world, founder, exhibit.is_running)
-    kinds.add(told.kind)
     expect visit.headline() == told.headline and visit.detail() == told.detail
     expect screen.at(columns / 2, rows.headline).style.background == match told.kind {
       :just_founded | :spreading => palette.night
       :ended => palette.maroon
       :universal | :ghost => palette.gold
     }
-
-    visit.press(if generation == 3 { "3n" } else { right + down + "n" })
-  }
-
-  expect kinds.size == news.Announcement.all.size
+  })
 }
 
 test "each arrow chooses the founder on that side" {
@@ -242,34 +237,26 @@ test "in a window that's too small, time goes on and q quits, even if a page was
   expect visit.session.has_quit()
 }
 
-// What a terminal with these colors shows of a frame.
-fn on_terminal(frame: Frame, support: ColorSupport) -> Frame {
-  var pane = tui.Pane.new(80, 24, 0)
-  _ = pane.push(frame.runs().map(runs => tui.format_runs(runs, support)).join("\r\n"))
-  pane.frame(0)
+// Whether a terminal with these colors shows nothing of a frame in the color of its background.
+fn is_legible(frame: Frame, support: ColorSupport) -> Bool {
+  shown = replay(frame.runs().map(runs => tui.format_runs(runs, support)).join("\r\n"))
+  expect shown.text().words().list() == frame.text().words().list()
+  shown.runs()
+    .all(runs => runs.all(run => run.text.is_blank() or run.style.color != run.style.background))
 }
 
 test "whatever colors the terminal has, nothing is drawn in the color of its background" {
   support = each(ColorSupport.ansi16, ColorSupport.ansi256)
-  var visit = Visit.new(keys: left + left + " ")
-  var kinds = Set<news.Announcement>()
-  var marks = Set<Char>()
-  for generation in 0..45 {
-    visit.wait(500ms)
-    kinds.add(news.announcement(visit.exhibit.world, visit.exhibit.chosen))
-    if generation == 10 { visit.press("?") }
-    for runs in on_terminal(visit.frame(), support).runs() {
-      for run in runs.filter(one => not one.text.is_blank()) {
-        marks.extend(run.text.char_list())
-        expect run.style.color != run.style.background
-      }
+  var tourist = Visit.new(keys: " "), marks = Set<Char>()
+  take_tour(edit tourist, (edit visit, _) => {
+    visit.wait(500ms)  // The boats put to sea.
+    for frame in [visit.frame(), visit.after("?").frame()] {
+      expect is_legible(frame, support)
+      marks.extend(frame.text().char_list())
     }
+  })
 
-    visit.press(if generation < 2 { "3n" } else { right + down + "n" })
-  }
-
-  // The tour has to pass every banner, each kind of mark and the explanation.
-  expect kinds.size == news.Announcement.all.size
+  // The tour has to pass each kind of mark, and the corner of the explanation.
   expect "○●◆«»╳•×♦☼■█╭".char_list().all(mark => marks.has(mark))
 }
 
@@ -354,17 +341,13 @@ test "whatever came before, a key that the screen asks for does what it says" (
 }
 
 test "below the explanation, every kind of banner keeps its facts and asks for nothing in vain" {
-  var visit = Visit.new(size: tall, keys: left + left + " 3"), kinds = Set<news.Announcement>()
-  for generation in 0..45 {
+  var tourist = Visit.new(size: tall, keys: " ")
+  take_tour(edit tourist, (edit visit, _) => {
     told = news.banner(visit.exhibit.world, visit.exhibit.chosen, is_running: true)
-    kinds.add(told.kind)
     var reading = visit.after("?")
     expect reading.says(told.headline) and reading.says(told.detail.cut('.').0)
     reading.follow_instructions()
-    visit.press(if generation == 3 { "3n" } else { right + down + "n" })
-  }
-
-  expect kinds.size == news.Announcement.all.size
+  })
 }
 
 test "q quits in a window of no size, as a serial line may report" {
@@ -669,12 +652,7 @@ test "the longest trace of the longest name is whole, and can be seen with 16 co
   visit.press("t")
   for _ in 0..5 {
     expect visit.says("descends from Quileth of Eleth: 200 generations") and not visit.says("…")
-    for support in [ColorSupport.ansi16, ColorSupport.ansi256] {
-      for runs in on_terminal(visit.frame(), support).runs() {
-        expect runs.all(run => run.text.is_blank() or run.style.color != run.style.background)
-      }
-    }
-
+    expect is_legible(visit.frame(), :ansi16) and is_legible(visit.frame(), :ansi256)
     visit.press(right.repeat(3))
   }
 }
