@@ -1,4 +1,5 @@
 // Reads a frame back a cell at a time, so that tests can see where things are, and in what colors.
+import colors { ColorSupport }
 import extra/tui { Color, Frame, Style }
 
 // What a terminal of 80 by 24 shows after this output.
@@ -6,6 +7,14 @@ pub fn replay(output: [u8]) -> Frame {
   var pane = tui.Pane.new(80, 24, 0)
   _ = pane.push(output)
   pane.frame(0)
+}
+
+// Whether a terminal with these colors shows nothing of a frame in the color of its background.
+pub fn is_legible(frame: Frame, support: ColorSupport) -> Bool {
+  shown = replay(frame.runs().map(runs => tui.format_runs(runs, support)).join("\r\n"))
+  expect shown.text().words().list() == frame.text().words().list()
+  shown.runs()
+    .all(runs => runs.all(run => run.text.is_blank() or run.style.color != run.style.background))
 }
 
 pub data Cell { mark: Char = ' ', style: Style = Style {} }

@@ -1,49 +1,10 @@
 import colors { ColorSupport }
 import extra/tui { Frame }
-import ./cells { Cells, replay }
+import ./cells { Cells, is_legible }
 import ./visits/parts { chart_column, panel_column }
+import ./visits/steps { Step, take_step }
 import ./visits/tour { take_tour }
 import ./visits/visit { Visit, down, left, right, up }
-
-test "a generation passes every two and a half seconds" {
-  var visit = Visit.new(keys: " ")
-  visit.wait(2400ms)
-  expect visit.says("Generation 0 · year 0")
-  visit.wait(100ms)
-  expect visit.says("Generation 1 · year 25")
-}
-
-test "time stands still before Space, and after a second Space" {
-  var visit = Visit.new()
-  visit.wait(3s)
-  expect visit.exhibit.world.number == 0
-  visit.press(" ")
-  visit.wait(3s)
-  visit.press(" ")
-  visit.wait(3s)
-  expect visit.exhibit.world.number == 1
-}
-
-test "the arrows choose a founder at any time, and don't change history" {
-  var visit = Visit.new(), untouched = Visit.new()
-  visit.exhibit.chosen = 0
-  visit.press(right + down)
-  expect visit.says("Dala of Aru")
-  visit.press("nnn" + left + left)
-  expect visit.says("Zaneth of Eleth")
-  untouched.press("NNN")
-  expect visit.exhibit.world.living.parents == untouched.exhibit.world.living.parents
-}
-
-test "a digit closes its own crossing, and opens it again" {
-  crossing = each(0..4)
-  var visit = Visit.new(), expected = islands.all_open
-  expected[crossing] = false
-  visit.press("{crossing + 1}")
-  expect visit.exhibit.world.seas == expected and visit.says("{crossing + 1} closed")
-  visit.press("{crossing + 1}")
-  expect visit.exhibit.world.seas == islands.all_open and not visit.says("closed")
-}
 
 test "the roll marks each founder's fate" {
   var visit = Visit.new(keys: "n".repeat(25))
@@ -67,25 +28,6 @@ test "the screen announces a universal ancestor just when the map has nobody els
   }
 
   expect was_announced
-}
-
-test "r starts a different world, which waits" {
-  var visit = Visit.new(keys: " n")
-  parents = copy visit.exhibit.world.living.parents
-  visit.press("r")
-  expect visit.exhibit.world.number == 0 and not visit.exhibit.is_running
-  visit.press("n")
-  expect visit.exhibit.world.living.parents != parents
-}
-
-test "any key, even one that does nothing, shows that a visitor is there" {
-  var visit = Visit.new()
-  visit.wait(20s)
-  visit.press("x")
-  visit.wait(20s)
-  expect not visit.exhibit.is_running
-  visit.wait(10s)
-  expect visit.exhibit.is_running
 }
 
 test "? explains the exhibit while time stands still, and the next key only closes it" {
@@ -178,35 +120,6 @@ test "every part of the screen is about the chosen founder and the living genera
   })
 }
 
-test "each arrow chooses the founder on that side" {
-  (key, name) = each((left, "Kali"), (right, "Ori"), (up, "Neni"), (down, "Neni"))
-  var visit = Visit.new()
-  visit.exhibit.chosen = 60
-  visit.press(key)
-  expect visit.says("Will {name} of Kesi become everybody's ancestor?")
-}
-
-test "Space and Enter play and pause, and the bottom line says which they'll do" {
-  key = each(" ", "\r")
-  var visit = Visit.new()
-  expect visit.key_line()
-    == "←↑↓→ founder  1-4 seas  Space play   n next  r restart  t trace  ? about  q quit"
-  visit.press(key)
-  expect visit.exhibit.is_running and visit.says("Space pause")
-  visit.press(key)
-  expect not visit.exhibit.is_running and visit.says("Space play")
-}
-
-test "n gives the next generation its full time, and r opens every sea" {
-  var visit = Visit.new(keys: " 13")
-  visit.wait(2s)
-  visit.press("n")
-  visit.wait(2400ms)
-  expect visit.exhibit.world.number == 1
-  visit.press("R")
-  expect visit.exhibit.world.number == 0 and visit.exhibit.world.seas == islands.all_open
-}
-
 test "the explanation gives each mark its meaning and its color" {
   var visit = Visit.new(keys: each("?", "h", "H"))
   text = visit.text()
@@ -237,14 +150,6 @@ test "in a window that's too small, time goes on and q quits, even if a page was
   expect visit.session.has_quit()
 }
 
-// Whether a terminal with these colors shows nothing of a frame in the color of its background.
-fn is_legible(frame: Frame, support: ColorSupport) -> Bool {
-  shown = replay(frame.runs().map(runs => tui.format_runs(runs, support)).join("\r\n"))
-  expect shown.text().words().list() == frame.text().words().list()
-  shown.runs()
-    .all(runs => runs.all(run => run.text.is_blank() or run.style.color != run.style.background))
-}
-
 test "whatever colors the terminal has, nothing is drawn in the color of its background" {
   support = each(ColorSupport.ansi16, ColorSupport.ansi256)
   var tourist = Visit.new(keys: " "), marks = Set<Char>()
@@ -271,8 +176,6 @@ test "in a window that's too small, q quits straight after ? or t" {
   var visit = Visit.new(size: (60, 20), keys: each("?q", "tq"))
   expect visit.session.has_quit()
 }
-
-type Step = space | next | boat | restart | explain | trace | sea(islands.Crossing) | wait | resize
 
 // Tries each key that the screen asks for, on a copy of the visit.
 fn Visit.follow_instructions(edit self) {
@@ -307,24 +210,6 @@ fn Visit.follow_instructions(edit self) {
   if text.contains("q quit") or text.contains("q to quit") { expect @after("q").session.has_quit() }
 }
 
-fn Visit.offers_b(edit self) -> Bool {
-  @says("Press b to send a boat.") or @says("b sends a boat.")
-}
-
-fn Visit.take_step(edit self, step: Step) {
-  match step {
-    :space => @press(" ")
-    :next => @press("n")
-    :boat => @press("b")
-    :restart => @press("r")
-    :explain => @press("?")
-    :trace => @press("t")
-    :sea(crossing) => @press("{crossing + 1}")
-    :wait => @wait(200ms)
-    :resize => @session.resize(if @frame().columns == 80 { (60, 20) } else { (80, 24) })
-  }
-}
-
 // In a window this tall, the explanation leaves all of the banner in view.
 const tall = (80, 52)
 
@@ -335,7 +220,7 @@ test "whatever came before, a key that the screen asks for does what it says" (
   set_time_limit(120s)
   var visit = Visit.new(size: if is_tall { tall } else { (80, 24) })
   for step in steps {
-    visit.take_step(step)
+    take_step(edit visit, step)
     visit.follow_instructions()
   }
 }
@@ -368,11 +253,6 @@ fn Visit.newest_column(edit self) -> (Int, Int) {
   panic("the chart is empty")
 }
 
-fn Visit.has_bars(edit self, descendants: Int, carriers: Int) -> Bool {
-  top = @rows().panel
-  @row(top).contains(" {descendants} of 120") and @row(top + 1).contains(" {carriers} of 120")
-}
-
 test "the chart doesn't lose the genes of a small family, and find them again" {
   var visit = Visit.new(seed: 5, keys: "nnnn")
   expect visit.has_bars(16, 9) and visit.newest_column().0 == 3
@@ -398,45 +278,6 @@ test "the banner asks for a sea to be opened, and says that the genes are gone" 
   expect visit.says("A closed sea holds the family back. Press 3 to open it.")
 }
 
-test "after n, it plays on a minute after the last key" {
-  var visit = Visit.new(seed: 5, keys: "nnn")
-  if each(false, true) {
-    visit.wait(50s)
-    visit.press(right)
-  }
-
-  visit.wait(55s)
-  expect visit.says("Generation 3 ") and visit.says("Space play")
-  visit.wait(10s)
-  expect visit.says("Generation 5 ") and visit.says("Space pause")
-}
-
-test "an explanation that's left open closes after a minute, and the history plays" {
-  var visit = Visit.new(seed: 5, keys: "?")
-  visit.wait(55s)
-  expect visit.says("What am I looking at?") and visit.says("Generation 0 ")
-  visit.wait(10s)
-  expect not visit.says("What am I looking at?") and visit.says("Space pause")
-  visit.press(" ")
-  expect visit.says("Generation 2 ") and visit.says("Space play")
-}
-
-// The clock is run without drawing, which would take most of the time.
-test "however a visitor leaves it, time never stands still for over a minute" (steps: [Step; 6]) {
-  set_time_limit(120s)
-  var visit = Visit.new(), still_for = 0s
-  for step in steps { visit.take_step(step) }
-
-  // This goes past starting over, and the wait that follows it.
-  for _ in 0..250s.ms() / app.tick.ms() {
-    before = (visit.exhibit.world.number, visit.exhibit.age)
-    visit.exhibit.on_tick()
-    still_for += app.tick
-    expect still_for <= 1m
-    if (visit.exhibit.world.number, visit.exhibit.age) != before { still_for = 0s }
-  }
-}
-
 test "in a gallery, the line of keys has no q" {
   var visit = Visit.new(can_quit: false)
   expect visit.key_line()
@@ -459,8 +300,8 @@ test "whatever came before, a gallery offers no q, and has the same history" (st
   set_time_limit(120s)
   var gallery = Visit.new(can_quit: false), home = Visit.new()
   for step in steps {
-    gallery.take_step(step)
-    home.take_step(step)
+    take_step(edit gallery, step)
+    take_step(edit home, step)
     text = gallery.text()
     expect not text.contains("quit") and not text.words().has("q")
     expect not gallery.after("qQ").session.has_quit()
@@ -469,15 +310,6 @@ test "whatever came before, a gallery offers no q, and has the same history" (st
       expect text.lines()[..key_row] == home.text().lines()[..key_row]
     }
   }
-}
-
-// The column and row of the one person who's highlighted on the map, at 80 by 24.
-fn Visit.highlight(edit self) -> (Int, Int) {
-  screen = @cells()
-  [one] = screen.with_marks("○●◆").filter(found => found.style.reverse) else panic("not just one")
-  expect screen.at(one.column - 1, one.row).mark == '['
-  expect screen.at(one.column + 1, one.row).mark == ']'
-  (one.column, one.row)
 }
 
 // The left of each island's top row.
@@ -585,20 +417,6 @@ test "behind closed seas, a long line has no boats" {
   expect visit.says("60 generations and no boats.") and visit.says("line was in generation 7.")
 }
 
-test "a trace that's left open closes a minute after the last key, and the history plays" {
-  var visit = Visit.new(seed: 5, can_quit: false, keys: "nnnt")
-  expect not visit.says("quit") and not visit.text().words().has("q")
-  if each(false, true) {
-    visit.wait(50s)
-    visit.press(right)
-  }
-
-  visit.wait(55s)
-  expect visit.says("Generation 3 ") and visit.says("closes the trace")
-  visit.wait(10s)
-  expect visit.says("Generation 5 ") and visit.says("Space pause")
-}
-
 test "the key that closes a trace does nothing else, and an arrow with Shift doesn't close it" {
   var visit = Visit.new(keys: "n ")
   visit.wait(1s)
@@ -637,8 +455,8 @@ test "whenever it's opened, a trace leaves no mark on this history or the next" 
       traced.press("n")
     }
 
-    traced.take_step(step)
-    plain.take_step(step)
+    take_step(edit traced, step)
+    take_step(edit plain, step)
     expect traced.text() == plain.text()
   }
 
@@ -663,12 +481,6 @@ test "a trace can be drawn in a window of any size, or else it closes" (columns:
   visit.wait(app.tick)
   expect (visit.exhibit.page is not none) == (columns >= 80 and rows >= 24)
   expect visit.says("Boat: Dunu to Kesi in generation 7.") == (visit.exhibit.page is not none)
-}
-
-// How many descendants are standing on each island at 80 by 24, from Aru to Eleth.
-fn Visit.family(edit self) -> List<Int> {
-  ashore = @cells().with_marks("●◆").filter(one => one.style.background == palette.grass)
-  List.filled_by(5, island => ashore.count(one => one.column / 16 == island))
 }
 
 // The column of each boat with a carrier aboard, at 80 by 24, and the boat as it's drawn.

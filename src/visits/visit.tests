@@ -3,6 +3,7 @@ import extra/term_ui as ui
 import extra/tui { Frame }
 import ../app { App }
 import ../cells { Cells }
+import ../palette
 import ../view
 import ./parts { Rows }
 
@@ -72,3 +73,27 @@ pub fn Visit.headline(edit self) -> Text { @row(@rows().headline) }
 pub fn Visit.detail(edit self) -> Text { @row(@rows().detail) }
 
 pub fn Visit.key_line(edit self) -> Text { @row(@rows().keys) }
+
+pub fn Visit.offers_b(edit self) -> Bool {
+  @says("Press b to send a boat.") or @says("b sends a boat.")
+}
+
+pub fn Visit.has_bars(edit self, descendants: Int, carriers: Int) -> Bool {
+  top = @rows().panel
+  @row(top).contains(" {descendants} of 120") and @row(top + 1).contains(" {carriers} of 120")
+}
+
+// How many descendants are standing on each island at 80 by 24, from Aru to Eleth.
+pub fn Visit.family(edit self) -> List<Int> {
+  ashore = @cells().with_marks("●◆").filter(one => one.style.background == palette.grass)
+  List.filled_by(5, island => ashore.count(one => one.column / 16 == island))
+}
+
+// The column and row of the one person who's highlighted on the map.
+pub fn Visit.highlight(edit self) -> (Int, Int) {
+  screen = @cells()
+  [one] = screen.with_marks("○●◆").filter(found => found.style.reverse) else panic("not just one")
+  expect screen.at(one.column - 1, one.row).mark == '['
+  expect screen.at(one.column + 1, one.row).mark == ']'
+  (one.column, one.row)
+}
