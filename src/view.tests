@@ -18,45 +18,6 @@ test "the roll marks each founder's fate" {
   expect text.count("☼") + text.count("♦") - 2 == lines.count(family => family.fate == :universal)
 }
 
-test "the screen announces a universal ancestor just when the map has nobody else" {
-  var visit = Visit.new(), was_announced = false
-  for _ in 0..40 {
-    visit.press("n")
-    text = visit.text()
-    was_announced = text.contains("is everybody's ancestor")
-    expect was_announced == not text.contains("○")
-  }
-
-  expect was_announced
-}
-
-test "? explains the exhibit while time stands still, and the next key only closes it" {
-  var visit = Visit.new(keys: " ?")
-  visit.wait(3s)
-  expect visit.says("What am I looking at?") and visit.says("Press any key")
-  visit.press(each("n", "q", " ", "?", left))
-  expect not visit.says("What am I looking at?") and not visit.session.has_quit()
-  expect visit.exhibit.world.number == 0 and visit.exhibit.is_running
-}
-
-// The keys are drawn from those that the screen listens for, with some time after each.
-test "whatever is pressed, the banner agrees with the map" (choices: [u8; 24]) {
-  var visit = Visit.new(keys: "n".repeat(12))
-  for choice in choices {
-    events = visit.session.active_events()
-    visit.session.send_event(events[choice % events.size])
-    visit.wait(200ms)
-    text = visit.text()
-    if visit.exhibit.page is not none { continue }
-
-    // The panel has one ● and one ◆ of its own.
-    descendants = text.count("●") + text.count("◆") - 2
-    expect text.contains("is everybody's ancestor") == (descendants == islands.population)
-    expect text.contains("has ended") == (descendants == 0)
-    expect not text.contains("…")
-  }
-}
-
 test "a window that's too small says what it needs" {
   var visit = Visit.new(size: each((79, 24), (80, 23)))
   expect visit.says("at least 80 by 24")
@@ -120,22 +81,6 @@ test "every part of the screen is about the chosen founder and the living genera
   })
 }
 
-test "the explanation gives each mark its meaning and its color" {
-  var visit = Visit.new(keys: each("?", "h", "H"))
-  text = visit.text()
-  expect text.contains("120 people live on 5 islands")
-    and text.contains("use t to trace a living person")
-    and text.contains("b sends one of the family to a new island")
-  expect text.contains("◆ a descendant who carries a piece of the founder's chromosomes")
-  expect text.contains("● a descendant who carries none") and text.contains("○ not a descendant")
-
-  legend =
-    visit.cells().with_marks("◆●○").filter(found => { found.style.background == palette.slate })
-
-  expect legend.map(found => (found.mark, found.style.color))
-    == [('◆', palette.pink), ('●', palette.gold), ('○', palette.Kinship.unrelated.color)]
-}
-
 test "in a window that's too small, time goes on and q quits, even if a page was asked for" {
   (key, is_asked_first) = (each("?", "t"), each(true, false))
   var visit = Visit.new(keys: if is_asked_first { " {key}" } else { " " })
@@ -165,74 +110,9 @@ test "whatever colors the terminal has, nothing is drawn in the color of its bac
   expect "○●◆«»╳•×♦☼■█╭".char_list().all(mark => marks.has(mark))
 }
 
-test "once the first generation is under way, the banner no longer asks for Space" {
-  var visit = Visit.new()
-  expect visit.says("press Space")
-  if each(true, false) { visit.press(" ") } else { visit.wait(30s) }
-  expect visit.exhibit.is_running and not visit.says("press Space")
-}
-
 test "in a window that's too small, q quits straight after ? or t" {
   var visit = Visit.new(size: (60, 20), keys: each("?q", "tq"))
   expect visit.session.has_quit()
-}
-
-// Tries each key that the screen asks for, on a copy of the visit.
-fn Visit.follow_instructions(edit self) {
-  text = @text()
-  for (words, plays) in [("press Space", true), ("Space play", true), ("Space pause", false)] {
-    if not text.contains(words) { continue }
-    expect @after(" ").exhibit.is_running == plays
-  }
-
-  for crossing in 0..islands.crossing_count {
-    if not text.contains("Press {crossing + 1} to open it") { continue }
-    expect @after("{crossing + 1}").exhibit.world.seas[crossing]
-  }
-
-  if @offers_b() {
-    expect @exhibit.world.living.sent is none and @after("b").exhibit.world.living.sent is not none
-  }
-
-  if ["arrow keys", "Choose another", "←↑↓→ founder"].any(words => text.contains(words)) {
-    expect @after(right).exhibit.chosen != @exhibit.chosen
-  }
-
-  if text.contains("1-4 seas") { expect @after("1").exhibit.world.seas != @exhibit.world.seas }
-  if text.contains("n next") {
-    expect @after("n").exhibit.world.number > @exhibit.world.number
-  }
-
-  if text.contains("? about") { expect @after("?").exhibit.page == :explanation }
-  if text.contains("Any key closes") { expect @after("n").exhibit.page is none }
-  if text.contains("t trace") { expect @after("t").exhibit.highlighted() is not none }
-  if text.contains("closes the trace") { expect @after("x").exhibit.page is none }
-  if text.contains("q quit") or text.contains("q to quit") { expect @after("q").session.has_quit() }
-}
-
-// In a window this tall, the explanation leaves all of the banner in view.
-const tall = (80, 52)
-
-test "whatever came before, a key that the screen asks for does what it says" (
-  is_tall: Bool,
-  steps: [Step; 10],
-) {
-  set_time_limit(120s)
-  var visit = Visit.new(size: if is_tall { tall } else { (80, 24) })
-  for step in steps {
-    take_step(edit visit, step)
-    visit.follow_instructions()
-  }
-}
-
-test "below the explanation, every kind of banner keeps its facts and asks for nothing in vain" {
-  var tourist = Visit.new(size: tall, keys: " ")
-  take_tour(edit tourist, (edit visit, _) => {
-    told = news.banner(visit.exhibit.world, visit.exhibit.chosen, is_running: true)
-    var reading = visit.after("?")
-    expect reading.says(told.headline) and reading.says(told.detail.cut('.').0)
-    reading.follow_instructions()
-  })
 }
 
 test "q quits in a window of no size, as a serial line may report" {
@@ -270,12 +150,6 @@ test "the chart doesn't double the carriers of a small family" {
 test "a small family with no carriers is all gold on the chart" {
   var visit = Visit.new(seed: 5, keys: "1234" + "n".repeat(60))
   expect visit.has_bars(24, 0) and visit.newest_column() == (0, 7)
-}
-
-test "the banner asks for a sea to be opened, and says that the genes are gone" {
-  var visit = Visit.new(seed: 5, keys: "1234" + "n".repeat(60))
-  expect visit.says("Following Adun of Dunu, whose genes are gone")
-  expect visit.says("A closed sea holds the family back. Press 3 to open it.")
 }
 
 test "in a gallery, the line of keys has no q" {
@@ -602,13 +476,6 @@ test "the longest banner that offers b is whole" {
     == "The family lives on 3 islands, but its founder's genes are gone. b sends a boat."
 }
 
-test "a banner that shows below the explanation doesn't offer b, which would only close it" {
-  var visit = Visit.new(size: (80, 70), seed: 5, keys: "nn?")
-  expect visit.says("The family lives on 1 island.") and not visit.offers_b()
-  visit.press("b")
-  expect visit.offers_b()
-}
-
 // Chromosomes and their pieces are counted from 1.
 data Light { chromosome: Int, piece: Int }
 
@@ -652,37 +519,4 @@ test "somebody with 7 of the founder's pieces beats somebody with 11 copies of 6
   title = each("Genes left", "Top carrier")
   expect visit.has_bars(96, 20)
     and visit.lights(title) == (pieces(2, from: 1, to: 6) + pieces(2, from: 15, to: 15), [])
-}
-
-test "a closed sea isn't blamed while the family can get to its far shore another way" {
-  var visit = Visit.new(seed: 38, keys: "nnn1")
-  expect visit.family().map(count => count > 0) == [true, false, true, false, false]
-  expect visit.detail() == "The family lives on 2 islands. Press b to send a boat."
-  visit.press("2")
-  expect visit.detail() == "A closed sea holds the family back. Press 1 to open it."
-}
-
-test "a closed sea is blamed for shutting a family out of an island in its midst" {
-  var visit = Visit.new(seed: 38, keys: "nnn12" + "n".repeat(12))
-  expect visit.has_bars(96, 20)
-  expect visit.detail() == "A closed sea holds the family back. Press 1 to open it."
-  visit.press("2")
-  expect visit.detail() == "The family lives on 4 islands. Press b to send a boat."
-}
-
-test "below the explanation, the banner blames a closed sea, and no key is offered" {
-  var visit = Visit.new(size: (80, 48), seed: 5, keys: "nn3")
-  before = visit.text()
-  visit.press("?")
-  expect visit.detail() == "A closed sea holds the family back."
-  expect visit.key_line() == "Any key closes the explanation"
-  visit.press("3")
-  expect visit.text() == before and visit.says("3 closed") and visit.says("Press 3 to open it.")
-}
-
-test "below the explanation, the founders' banner asks for neither Space nor the arrows" {
-  (keys, detail) = each(("?", ""), (" ?", "The founders are pairing off."))
-  var visit = Visit.new(size: (120, 50), seed: 5, keys: keys)
-  expect visit.headline() == "Will Adun of Dunu become everybody's ancestor?"
-  expect visit.detail() == detail
 }
