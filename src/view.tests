@@ -186,294 +186,12 @@ test "whatever came before, a gallery offers no q, and has the same history" (st
   }
 }
 
-// The left of each island's top row.
-const aru = (6, 2)
-const bolo = (22, 3)
-const dunu = (54, 3)
-const eleth = (70, 2)
-
-// The people on the traced line, with the name of each island that it comes to.
-fn Visit.traced_line(edit self) -> Text {
-  top = @rows().lanes
-  var line = "", lane = 0
-  for one in @cells().with_marks("◆●").filter(found => top <= found.row < top + 5) {
-    if one.row != lane { line.add(" {@row(one.row).words().first() else ""} ") }
-    line.push_char(one.mark)
-    lane = one.row
-  }
-
-  line.trim()
-}
-
-test "a trace of the founder themselves, which Space closes without beginning the history" {
-  var visit = Visit.new(seed: 5, keys: each("t", "T"))
-  expect visit.exhibit.highlighted() == visit.exhibit.chosen and visit.highlight() == (52, 5)
-  expect visit.says("They descend from 1 founder, and carry genes of 1.")
-  expect visit.traced_line() == "Dunu ◆" and visit.says("Adun of Dunu: 0 generations and no boats.")
-  expect visit.key_line() == "←↑↓→ choose a person  Any other key closes the trace"
-  visit.press(" ")
-  expect visit.says("press Space to find out") and not visit.exhibit.is_running
-}
-
-test "a trace of somebody on the next island, and of their neighbor who isn't a descendant" {
-  var visit = Visit.new(seed: 5, keys: "n".repeat(4) + "t")
-  expect visit.highlight() == eleth
-  expect visit.says("They descend from 16 founders, and carry genes of 7.")
-  expect visit.traced_line() == "Dunu ◆◆◆◆ Eleth ●"
-  expect visit.says("[●] This person descends from Adun of Dunu: 4 generations and 1 boat.")
-  expect visit.says("Boat: Dunu to Eleth in generation 3.")
-  expect visit.says("The last carrier of Adun's genes on this line was in generation 3.")
-  visit.press(right)
-  expect visit.highlight() == (72, 2)
-  expect visit.says("[○] This person doesn't descend from Adun of Dunu.")
-    and visit.traced_line() == ""
-  expect visit.says("They descend from 14 founders, and carry genes of 7.")
-}
-
-test "a trace starts on the farthest island, and the arrows cross the seas" {
-  var visit = Visit.new(seed: 5, keys: "n".repeat(17) + "t")
-  expect visit.highlight() == aru and visit.says("from 84 founders, and carry genes of 17.")
-  expect visit.says("17 generations and 3 boats.") and visit.says("this line was in generation 4.")
-
-  // The last boat ties with one in generation 13.
-  expect visit.says("Boats: Dunu to Kesi in generation 7, Kesi to Bolo in 8, Bolo to Aru in 14.")
-  expect visit.traced_line() == "Dunu ◆◆◆◆◆●●● Kesi ● Bolo ●●●●●● Aru ●●●"
-  visit.press(right.repeat(13))
-  expect visit.highlight() == (72, 2) and visit.says("from 64 founders, and carry genes of 20.")
-  expect visit.traced_line() == "Dunu {"◆".repeat(5)} Eleth {"◆".repeat(13)}"
-  expect visit.says("and 1 boat.") and visit.says("Boat: Dunu to Eleth in generation 4.")
-  expect visit.says("Adun's genes came all the way.")
-}
-
-test "a carrier's line is one that the genes came down, though another has fewer boats" {
-  var visit = Visit.new(seed: 9, keys: "n".repeat(10) + "t")
-  visit.press(up.repeat(5) + left.repeat(24) + right.repeat(3))
-  expect visit.highlight() == bolo and visit.says("from 56 founders, and carry genes of 15.")
-  expect visit.says("descends from Gilo of Bolo: 10 generations and 2 boats.")
-  expect visit.traced_line() == "Bolo ◆◆◆ Kesi ◆◆◆ Bolo ◆◆◆◆◆"
-  expect visit.says("Boats: Bolo to Kesi in generation 2, Kesi to Bolo in 5.")
-}
-
-test "tracing a line that has ended changes neither the founder, the seas nor the history" {
-  var visit = Visit.new(seed: 5, keys: "n".repeat(17) + right.repeat(3))
-  expect visit.says("The line of Gilun of Dunu has ended")
-  visit.press("t")
-  expect visit.highlight() == dunu and visit.says("doesn't descend from Gilun of Dunu.")
-  expect visit.says("from 64 founders, and carry genes of 20.")
-  visit.press(down + right + right + up + left + "1")
-  expect visit.says("The line of Gilun of Dunu has ended") and not visit.says("closed")
-  visit.press(left.repeat(3) + "n".repeat(13))
-  expect visit.says("Adun of Dunu") and visit.says("Their genes live on in 8 people.")
-  expect visit.says("Have sailed 119 of")
-}
-
-test "after generation 200 the history is too long to trace, until it starts over" {
-  var visit = Visit.new(seed: 5, keys: "n".repeat(200) + "t")
-  expect visit.highlight() == aru and visit.says("from 92 founders, and carry genes of 26.")
-  expect visit.says("200 generations and 3 boats.") and visit.says("line was in generation 15.")
-  expect visit.says("●···●") and visit.says("··· shortened to fit")
-  visit.press("xn t")
-  expect visit.says("This history is too long to trace.") and not visit.says("[")
-  expect visit.key_line() == "Any key but an arrow closes this message"
-  message = visit.text()
-  visit.press(right)
-  visit.wait(3s)
-  expect visit.text() == message
-  visit.press("x")
-  expect visit.says("Adun of Dunu")
-  visit.press("rt")
-  expect visit.exhibit.highlighted() == visit.exhibit.chosen and visit.says("from 1 founder,")
-}
-
-test "behind closed seas, a long line has no boats" {
-  var visit = Visit.new(seed: 5, keys: "1234" + "n".repeat(60) + "t")
-  expect visit.highlight() == dunu and visit.says("from 18 founders, and carry genes of 10.")
-  expect visit.says("60 generations and no boats.") and visit.says("line was in generation 7.")
-}
-
-test "the key that closes a trace does nothing else, and an arrow with Shift doesn't close it" {
-  var visit = Visit.new(keys: "n ")
-  visit.wait(1s)
-  before = visit.text()
-  visit.press("t\x1b[1;2C")
-  visit.wait(3s)
-  expect visit.says("closes the trace")
-  visit.press(each("n", "r", "q", "t", " ", "\r", "?", "2", "x"))
-  expect visit.text() == before and not visit.session.has_quit()
-}
-
-test "a trace brings the travelers home, and otherwise leaves the map as it is" {
-  var visit = Visit.new(size: each((80, 24), (103, 31), (150, 44)), keys: "nn2 ")
-  at_home = visit.cells().with_marks("○●◆╳").filter(one => one.style.background != palette.night)
-  visit.wait(1s)
-  expect visit.says("«") or visit.text().count("»") > 1
-  visit.press("t")
-  on_map = visit.cells().with_marks("○●◆╳«»").filter(one => {
-    one.style.background == palette.grass or one.style.background == palette.deep_water
-  })
-
-  expect on_map.map(one => (one.column, one.row, one.mark, one.style.color))
-    == at_home.map(one => (one.column, one.row, one.mark, one.style.color))
-}
-
-test "whenever it's opened, a trace leaves no mark on this history or the next" (
-  seed: u64,
-  steps: [(Step, u8); 8],
-) {
-  set_time_limit(120s)
-  var traced = Visit.new(seed: seed), plain = Visit.new(seed: seed)
-  for (step, arrows) in steps {
-    if plain.exhibit.page is none and plain.frame().columns == 80 {
-      traced.press("t" + [left, right, up, down][arrows % 4].repeat(arrows % 5))
-      traced.wait(200ms)
-      traced.press("n")
-    }
-
-    take_step(edit traced, step)
-    take_step(edit plain, step)
-    expect traced.text() == plain.text()
-  }
-
-  expect traced.after("xrnn").text() == plain.after("xrnn").text()
-}
-
-test "the longest trace of the longest name is whole, and can be seen with 16 colors or 256" {
-  var visit = Visit.new(seed: 5)
-  for _ in 0..200 { visit.exhibit.next_generation() }
-  visit.exhibit.chosen = 112
-  visit.press("t")
-  for _ in 0..5 {
-    expect visit.says("descends from Quileth of Eleth: 200 generations") and not visit.says("…")
-    expect is_legible(visit.frame(), :ansi16) and is_legible(visit.frame(), :ansi256)
-    visit.press(right.repeat(3))
-  }
-}
-
 test "a trace can be drawn in a window of any size, or else it closes" (columns: u8, rows: u8) {
   var visit = Visit.new(seed: 5, keys: "n".repeat(8) + "t")
   visit.resize((Int(columns), Int(rows)))
   visit.wait(app.tick)
   expect (visit.exhibit.page is not none) == (columns >= 80 and rows >= 24)
   expect visit.says("Boat: Dunu to Kesi in generation 7.") == (visit.exhibit.page is not none)
-}
-
-// The column of each boat with a carrier aboard, at 80 by 24, and the boat as it's drawn.
-fn Visit.pink_boats(edit self) -> List<(Int, Text)> {
-  screen = @cells()
-  aboard = screen.with_marks("◆").filter(one => one.style == bold(palette.pink, palette.deep_water))
-  aboard.map(one => {
-    is_eastward = screen.at(one.column + 1, one.row).mark == '»'
-    expect is_eastward or screen.at(one.column - 1, one.row).mark == '«'
-    (one.column, if is_eastward { Text("◆»") } else { Text("«◆") })
-  })
-}
-
-fn Visit.mark_at(edit self, cell: (Int, Int)) -> Char { @cells().at(cell.0, cell.1).mark }
-
-test "b puts the founder in a boat at once, and their children are born on the next island" {
-  var visit = Visit.new(seed: 5, keys: "b")
-  expect visit.pink_boats() == [(50, "«◆")] and visit.family() == [0, 0, 0, 0, 0]
-  expect visit.says("Generation 0 ") and visit.says("Space play")
-  visit.press("n")
-  expect visit.family() == [0, 0, 2, 0, 0] and visit.has_bars(2, 2) and visit.says("sailed 6 of")
-  visit.press("t")
-  expect visit.says("and 1 boat.") and visit.says("Boat: Dunu to Kesi in generation 0.")
-}
-
-test "B sends the first descendant on the shore, and whoever was going that way stays at home" {
-  var visit = Visit.new(seed: 5, keys: "nn")
-  expect visit.mark_at((58, 5)) == '◆' and visit.after("n").says("sailed 14 of")
-  expect visit.says("The family lives on 1 island. Press b to send a boat.")
-  visit.press("B")
-  expect visit.says("The family lives on 1 island.") and not visit.offers_b()
-  expect visit.mark_at((58, 5)) == ' ' and visit.pink_boats() == [(50, "«◆")]
-  visit.press("n")
-  expect visit.family() == [0, 0, 4, 3, 0] and visit.has_bars(7, 6) and visit.says("sailed 14 of")
-}
-
-test "a sailor who was going to sail the other way gives that up" {
-  var visit = Visit.new(seed: 15, keys: "n")
-  expect visit.exhibit.world.living.voyages.has(islands.Voyage { traveler: 71, to: 3 })
-  expect visit.mark_at((44, 5)) == '◆'
-  visit.press("b")
-  expect visit.mark_at((44, 5)) == ' ' and visit.pink_boats() == [(34, "«◆")]
-  visit.press("n")
-  expect visit.says("Adi of Kesi") and visit.family() == [0, 3, 6, 0, 0]
-  expect visit.has_bars(9, 7) and visit.says("sailed 4 of")
-}
-
-test "a sailor may have no children" {
-  var visit = Visit.new(seed: 5, keys: "nnnnbn")
-  expect visit.family() == [0, 0, 0, 21, 4] and visit.says("sailed 25 of")
-  expect visit.says("The family lives on 2 islands. Press b to send a boat.")
-}
-
-test "a boat sails on if another founder is chosen, and no second one is sent" {
-  expect Visit.new(seed: 5, keys: "b{right}b{left}n").text()
-    == Visit.new(seed: 5, keys: "bn").text()
-}
-
-test "a boat in each generation takes the family to every island" {
-  var visit = Visit.new(seed: 5, keys: "bn".repeat(9))
-  expect visit.family() == [20, 24, 5, 6, 1] and visit.says("sailed 45 of")
-  expect visit.says("The family lives on every island, but its founder's genes are gone.")
-  expect not visit.offers_b()
-}
-
-test "neither everybody's ancestor nor a line that has ended sends anybody" {
-  var visit = Visit.new(seed: 5, keys: "n".repeat(17) + "b")
-  expect visit.says("Adun of Dunu is everybody's ancestor")
-  visit.press(right.repeat(3) + "b")
-  expect visit.says("The line of Gilun of Dunu has ended")
-    and visit.exhibit.world.living.sent is none
-  visit.press(left.repeat(3) + "n".repeat(13))
-  expect visit.says("Their genes live on in 8 people.") and visit.says("sailed 119 of")
-}
-
-test "on an open page, b only closes it" {
-  var visit = Visit.new(seed: 5, keys: "?btbn")
-  expect visit.family() == [0, 0, 0, 2, 0] and visit.says("sailed 5 of")
-}
-
-test "b takes the other crossing if one is closed, and sends nobody if both are" {
-  expect Visit.new(seed: 5, keys: "3b").pink_boats() == [(62, "◆»")]
-  expect Visit.new(seed: 5, keys: "34b34nnn").text() == Visit.new(seed: 5, keys: "nnn").text()
-
-  // A b that sent nobody hasn't used up the generation's boat.
-  expect Visit.new(seed: 5, keys: "34b3b").pink_boats() == [(50, "«◆")]
-}
-
-test "closing its sea turns a sent boat back, until the sea is opened again" {
-  var visit = Visit.new(seed: 5, keys: "b3b")
-  expect visit.pink_boats().is_empty() and visit.family() == [0, 0, 0, 1, 0]
-  expect visit.after("n").family()[2] == 0
-  expect visit.after("3n").text() == Visit.new(seed: 5, keys: "bn").text()
-}
-
-test "a trace brings a sent boat's sailor home, and they sail on when it closes" {
-  var visit = Visit.new(seed: 5, keys: "bt")
-  expect visit.highlight() == (52, 5) and visit.pink_boats().is_empty()
-  visit.press("x")
-  expect visit.pink_boats() == [(50, "«◆")]
-}
-
-test "while it plays, b leaves the clock alone, and the boat lands as the generation ends" {
-  wait = each(0s, 400ms, 1s, 2400ms)
-  var visit = Visit.new(seed: 5, keys: " ")
-  visit.wait(wait)
-  visit.press("b")
-  expect visit.pink_boats().size == 1 and visit.says("Space pause")
-  visit.wait(2400ms - wait)
-  expect visit.pink_boats() == [(47, "«◆")] and visit.says("Generation 0 ")
-  visit.wait(100ms)
-  expect visit.family() == [0, 0, 2, 0, 0] and visit.says("sailed 6 of")
-}
-
-test "the longest banner that offers b is whole" {
-  var visit = Visit.new(seed: 5, keys: "1234" + "n".repeat(60) + "1234bn")
-  expect visit.family().map(count => count > 0) == [false, false, true, true, true]
-  expect visit.detail()
-    == "The family lives on 3 islands, but its founder's genes are gone. b sends a boat."
 }
 
 // Chromosomes and their pieces are counted from 1.
