@@ -1,20 +1,7 @@
 // These tests run the program on a simulated machine, and try to get out of it as a visitor might.
-import extra/tui
 import server/scenarios { HostProcess, becomes_true, run_command, start_command }
 import ./main
-
-// What a running program has on its screen, which is at most 80 by 24.
-pub fn screen_of(program: HostProcess) -> Text {
-  var pane = tui.Pane.new(80, 24, 0)
-  _ = pane.push(program.terminal_output().bytes)
-  pane.frame(0).text()
-}
-
-// Types the keys, and waits for the screen to show some text.
-pub fn press(program: HostProcess, keys: Str, until: Str) {
-  program.type_text(keys)
-  expect becomes_true(1s, () => screen_of(program).contains(until))
-}
+import ./simulated { press, screen_of, start, stay_silent, wait_for }
 
 // Even to suspend, the program would leave the full screen.
 fn has_left(program: HostProcess) -> Bool {
@@ -27,8 +14,8 @@ const ways_out = "qQ\x03\x1a\x1c\x04"
 test "without --exhibit, q is offered, and q, Ctrl-C and Ctrl-Z leave the screen" with scenarios {
   (key, exit_code) = each(("q", some(0)), ("\x03", some(130)), ("\x1a", none))
   scenarios.run(main.main, autostart: false, () => {
-    program = start_command("", has_terminal: true)
-    press(program, "", until: "q quit")
+    program = start("")
+    expect screen_of(program).contains("q quit")
     program.type_text(key)
     expect program.wait_for_exit(1s) == exit_code and has_left(program)
   })
@@ -37,8 +24,8 @@ test "without --exhibit, q is offered, and q, Ctrl-C and Ctrl-Z leave the screen
 test "Ctrl-C closes a trace, and ends the program only without --exhibit" with scenarios {
   (arguments, exit_code) = each(("--exhibit --seed 5", none), ("--seed 5", some(130)))
   scenarios.run(main.main, autostart: false, () => {
-    program = start_command(arguments, has_terminal: true)
-    press(program, "", until: "t trace")
+    program = start(arguments)
+    expect screen_of(program).contains("t trace")
     press(program, "nnnt", until: "closes the trace")
     program.type_text("\x03")
     expect program.wait_for_exit(1s) == exit_code
@@ -51,8 +38,7 @@ test "Ctrl-C closes a trace, and ends the program only without --exhibit" with s
 test "with --exhibit, only a signal ends it, even after it has started over" with scenarios {
   arguments = each("--exhibit --seed 5", "--exhibit")
   scenarios.run(main.main, autostart: false, () => {
-    program = start_command(arguments, has_terminal: true)
-    press(program, "", until: "Generation 0")
+    program = start(arguments)
     press(program, ways_out + "n", until: "Generation 1 ")
     press(program, "?", until: "What am I looking at?")
     program.type_text("\x03")
@@ -60,7 +46,8 @@ test "with --exhibit, only a signal ends it, even after it has started over" wit
     press(program, "r", until: "Generation 0")
     press(program, ways_out + "n", until: "Generation 1 ")
 
-    expect program.wait_for_exit(181s) is none and screen_of(program).contains("Generation 0")
+    stay_silent(program, 181s)
+    expect screen_of(program).contains("Generation 0")
     press(program, ways_out + "n", until: "Generation 1 ")
     expect not screen_of(program).contains("quit") and not has_left(program)
 
@@ -71,14 +58,15 @@ test "with --exhibit, only a signal ends it, even after it has started over" wit
 
 test "with --exhibit, a window that's too small has no way out" with scenarios {
   scenarios.run(main.main, autostart: false, () => {
+    // It's too small from the first frame on.
     program = start_command("--exhibit", has_terminal: true)
     program.resize(60, 20)
-    press(program, "", until: "Please make the window at least 80 by 24.")
+    wait_for(program, "Please make the window at least 80 by 24.")
     expect not screen_of(program).contains("q")
     program.type_text("q\x03")
-    expect program.wait_for_exit(1s) is none
+    stay_silent(program, 1s)
     program.resize(80, 24)
-    press(program, "", until: "Generation 0")
+    wait_for(program, "Generation 0")
     expect not has_left(program)
   })
 }
@@ -88,12 +76,11 @@ test "with --exhibit, no byte that a key sends leaves the screen, with or withou
   (columns, rows) = each((80, 24), (60, 20), (1, 1))
   before = each("", "?", "t", "\x1b")
   scenarios.run(main.main, autostart: false, () => {
-    program = start_command("--exhibit", has_terminal: true)
-    press(program, "", until: "Generation 0")
+    program = start("--exhibit")
     program.resize(columns, rows)
     for byte in 0..128 {
       program.type_bytes(concat([before, [u8(byte)]]))
-      expect program.wait_for_exit(100ms) is none
+      stay_silent(program, 100ms)
     }
 
     expect not has_left(program)

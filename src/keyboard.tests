@@ -1,17 +1,9 @@
 // These tests type the bytes of unfinished codes and pastes into the program, with time between.
-import server/scenarios { HostProcess, start_command }
-import ./gallery { press, screen_of }
+import server/scenarios { HostProcess }
 import ./main
+import ./simulated { press, screen_of, start, stay_silent }
 
 const explanation = "What am I looking at?"
-
-fn start(arguments: Str) -> HostProcess {
-  program = start_command(arguments, has_terminal: true)
-  press(program, "", until: "Generation 0 ")
-  program
-}
-
-fn stay_silent(program: HostProcess, time: Duration) { expect program.wait_for_exit(time) is none }
 
 test "keys work two seconds after six that spell the start of a paste" with scenarios {
   keys: List<Text> =

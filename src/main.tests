@@ -3,7 +3,7 @@ import sockets { FakeSignals }
 import system { FakeEnv, FakeLog, FakeStdin, FakeStdout }
 import unix { FakeTerminal }
 import extra/tui
-import ./cells { Cells }
+import ./cells { Cells, replay }
 import ./names
 import ./news
 
@@ -50,9 +50,7 @@ fn screen_after_three(arguments: List<Text>) -> tui.Frame {
 
   // What comes after this puts the terminal back, and wipes the display.
   leaving = Stdout.out.find_bytes("\x1b[?1049l") else panic("it didn't leave the full screen")
-  var terminal_screen = tui.Pane.new(80, 24, 0)
-  _ = terminal_screen.push(Stdout.out[..leaving])
-  frame = terminal_screen.frame(0)
+  frame = replay(Stdout.out[..leaving])
   expect frame.text().contains("Generation 3")
   frame
 }
