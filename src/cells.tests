@@ -1,6 +1,8 @@
 // Reads a frame back a cell at a time, so that tests can see where things are, and in what colors.
 import colors { ColorSupport }
 import extra/tui { Color, Frame, Style }
+import ./app { App }
+import ./sea_map
 
 // What a terminal of 80 by 24 shows after this output.
 pub fn replay(output: [u8]) -> Frame {
@@ -35,6 +37,13 @@ pub fn Cells.of(frame: Frame) -> Cells {
   }
 
   Cells { rows }
+}
+
+// The map alone. The default is its size on a screen of 80 by 24.
+pub fn Cells.of_map(exhibit: App, size: (Int, Int) = (80, 9)) -> Cells {
+  var frame = Frame.new(size)
+  sea_map.draw(edit frame, exhibit)
+  Cells.of(frame)
 }
 
 pub fn Cells.at(self, column: Int, row: Int) -> Cell { @rows[row][column] }

@@ -1,17 +1,8 @@
-import extra/tui { Frame }
 import ./app { App }
-import ./cells { Cells, Found }
-import ./sea_map
-
-// Where a visitor sees the person in each place, on a map of this size.
-fn seen(exhibit: App, size: (Int, Int) = (80, 9)) -> List<Found> {
-  var frame = Frame.new(size)
-  sea_map.draw(edit frame, exhibit)
-  Cells.of(frame).with_marks("○●◆")
-}
+import ./cells { Cells }
 
 test "an arrow moves the highlight the way that it points, unless it's at that edge" {
-  people = seen(App.new(1), each((80, 9), (103, 14), (150, 24)))
+  people = Cells.of_map(App.new(1), each((80, 9), (103, 14), (150, 24))).with_marks("○●◆")
   (direction, east, south) = each(
     (Direction.left, -1, 0),
     (Direction.right, 1, 0),
@@ -54,7 +45,7 @@ test "it starts where somebody who looked at the map would put it" {
   for _ in 0..14 {
     for founder in 0..population {
       exhibit.chosen = founder
-      (people, home) = (seen(exhibit), founder / 24)
+      (people, home) = (Cells.of_map(exhibit).with_marks("○●◆"), founder / 24)
       family = people.filter(one => one.mark != '○')
       shores = Set.of(family.map(one => one.column / 16))
       farthest = shores.map(island => (island - home).abs()).max() else 0

@@ -1,9 +1,13 @@
 import ./cells { Cells, Found }
 
-fn drawn(exhibit: App, size: (Int, Int)) -> Text {
-  var frame = Frame.new(size)
-  draw(edit frame, exhibit)
-  frame.text()
+// The smallest map, one whose width doesn't divide evenly, and one with people spaced apart.
+const sizes = [(80, 9), (103, 14), (150, 24)]
+
+fn boats(exhibit: App) -> Int { Cells.of_map(exhibit).with_marks("«»").size }
+
+// Follows a founder who has the most descendants, so that the map has all kinds of people.
+fn App.choose_largest_family(edit self) {
+  @chosen = @world.lines.find_max_by(family => family.tally.descendants) else panic("no founders")
 }
 
 test "every place is on dry land, in a cell of its own" (extra_columns: u8, extra_rows: u8) {
@@ -25,17 +29,12 @@ test "the marks on land and at sea add up to the founder's tally" {
   exhibit.toggle_running()
   for _ in 0..30 * app.ticks_per_generation {
     tally = exhibit.world.lines[exhibit.chosen].tally
-    text = drawn(exhibit, (80, 9))
-    expect text.count("◆") == tally.carriers
-    expect text.count("●") == tally.descendants - tally.carriers
-    expect text.count("○") == islands.population - tally.descendants
+    map = Cells.of_map(exhibit)
+    expect map.with_marks("◆").size == tally.carriers
+    expect map.with_marks("●").size == tally.descendants - tally.carriers
+    expect map.with_marks("○").size == islands.population - tally.descendants
     exhibit.on_tick()
   }
-}
-
-fn boats(exhibit: App) -> Int {
-  text = drawn(exhibit, (80, 9))
-  text.count("»") + text.count("«")
 }
 
 test "the boats that are seen are the travelers who arrive" (seed: u64, closed: Crossing) {
@@ -59,7 +58,7 @@ test "a sent boat is seen at once, and hides nobody, nor puts anybody else to se
     early = if exhibit.world.living.sent is none { 0 } else { 1 }
     sent += early
     for age in 0..app.ticks_per_generation {
-      people = cells_of(exhibit, size).with_marks("○●◆")
+      people = Cells.of_map(exhibit, size).with_marks("○●◆")
       afloat = people.count(one => one.style.background == palette.deep_water)
       expect people.size == 120 and afloat == if age < 5 { early } else { voyages.size }
       exhibit.on_tick()
@@ -75,19 +74,10 @@ test "closing the seas turns back the boats that are under way" {
   for _ in 0..15 { exhibit.on_tick() }
   expect boats(exhibit) > 0
   for crossing in 0..crossing_count { exhibit.toggle_crossing(crossing) }
-  expect boats(exhibit) == 0 and drawn(exhibit, (80, 9)).count("╳") == 9 * crossing_count
+  expect boats(exhibit) == 0 and Cells.of_map(exhibit).with_marks("╳").size == 9 * crossing_count
   exhibit.next_generation()
   expect exhibit.world.travelers == 0
 }
-
-fn cells_of(exhibit: App, size: (Int, Int)) -> Cells {
-  var frame = Frame.new(size)
-  draw(edit frame, exhibit)
-  Cells.of(frame)
-}
-
-// The smallest map, one whose width doesn't divide evenly, and one with people spaced apart.
-const sizes = [(80, 9), (103, 14), (150, 24)]
 
 // Each island has a fifth of the map's width.
 fn island_at(column: Int, size: (Int, Int)) -> Int { column * 5 / size.0 }
@@ -106,17 +96,12 @@ table color_for(mark: Char) -> Color {
   else => :numbered(145)
 }
 
-// Follows a founder who has the most descendants, so that the map has all kinds of people.
-fn App.choose_largest_family(edit self) {
-  @chosen = @world.lines.find_max_by(family => family.tally.descendants) else panic("no founders")
-}
-
 test "each person is drawn in their place on their own island, with their mark and its color" {
   size = each(sizes)
   var exhibit = App.new(1), marks = Set<Char>()
   for _ in 0..16 {
     exhibit.choose_largest_family()
-    found = cells_of(exhibit, size).with_marks("○●◆")
+    found = Cells.of_map(exhibit, size).with_marks("○●◆")
     expect found.size == 120
     for place, someone in exhibit.world.living.people {
       shown = found[place]
@@ -138,11 +123,11 @@ test "a family is never seen beyond a closed sea" {
   exhibit.toggle_crossing(closed)
   for _ in 0..12 { exhibit.next_generation() }
 
-  wall = cells_of(exhibit, size).with_marks("╳")
+  wall = Cells.of_map(exhibit, size).with_marks("╳")
   expect wall.size == size.1 and wall.all(part => part.column == wall[0].column)
   for founder in 0..islands.population by 7 {
     exhibit.chosen = founder
-    for relative in cells_of(exhibit, size).with_marks("●◆") {
+    for relative in Cells.of_map(exhibit, size).with_marks("●◆") {
       expect (relative.column < wall[0].column) == (founder / 24 <= closed)
     }
   }
@@ -165,7 +150,7 @@ test "a boat takes its own traveler over their own sea, and everyone else stays 
   exhibit.toggle_crossing(3)
   for _ in 0..16 {
     exhibit.choose_largest_family()
-    var at_home = cells_of(exhibit, size).with_marks("○●◆"), expected = List<Boat>()
+    var at_home = Cells.of_map(exhibit, size).with_marks("○●◆"), expected = List<Boat>()
     for voyage in exhibit.world.living.voyages.sorted_by(planned => -planned.traveler) {
       from = voyage.traveler / 24
       sea = min(from, voyage.to)
@@ -179,7 +164,7 @@ test "a boat takes its own traveler over their own sea, and everyone else stays 
     // Boats are looked at as they leave, halfway and as they land.
     for ticks in [5, 10, 9] {
       for _ in 0..ticks { exhibit.on_tick() }
-      cells = cells_of(exhibit, size)
+      cells = Cells.of_map(exhibit, size)
       seen = cells.with_marks("«»").map(bow => boat_at(cells, bow, size))
       expect seen.size == expected.size and expected.all(boat => seen.has(boat))
       expect cells.with_marks("○●◆").filter(one => one.style.background == palette.grass) == at_home
@@ -197,9 +182,9 @@ test "a boat moves the way that it points" {
   var exhibit = App.new(1)
   exhibit.toggle_running()
   for _ in 0..5 { exhibit.on_tick() }
-  leaving = cells_of(exhibit, size).with_marks(bow)
+  leaving = Cells.of_map(exhibit, size).with_marks(bow)
   for _ in 0..19 { exhibit.on_tick() }
-  landing = cells_of(exhibit, size).with_marks(bow)
+  landing = Cells.of_map(exhibit, size).with_marks(bow)
   expect not leaving.is_empty()
   for nth, start in leaving {
     expect (landing[nth].column - start.column).sign() == heading
