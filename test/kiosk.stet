@@ -6,8 +6,10 @@ import extra/tui
 // `screen` is a terminal emulator, on which the program's output is played.
 pub type Kiosk { child: exec.Child, screen: tui.Pane }
 
-pub fn Kiosk.new(is_in_gallery: Bool = false) -> Kiosk {
-  program = Env.get("PROGRAM") else panic("PROGRAM isn't set")
+pub fn program() -> Setting { Env.get("PROGRAM") else panic("PROGRAM isn't set") }
+
+// Runs the command, and waits for its first screen.
+pub fn Kiosk.new(command: exec.Command) -> Kiosk {
   options = exec.Start {
     input: :terminal,
     output: :terminal,
@@ -16,7 +18,6 @@ pub fn Kiosk.new(is_in_gallery: Bool = false) -> Kiosk {
     input_permit: exec.any_input(),
   }
 
-  command: exec.Command = if is_in_gallery { "{program} --exhibit --seed 5" } else { "{program}" }
   :started(child) = exec.start(command, options) else panic("it didn't start")
   var kiosk = Kiosk { child, screen: tui.Pane.new(80, 24, 0) }
   kiosk.wait_for("Generation 0")

@@ -1,10 +1,10 @@
 // A real terminal hands over a long paste in many reads, and its silences are in real time.
-import ./kiosk { Kiosk }
+import ./kiosk { Kiosk, program }
 
 fn main() {
-  var exhibit = Kiosk.new()
-  exhibit.press("\x1b[200~" + "nq".repeat(500_000) + "\x1b[201~n", until: "Generation 1 ")
-  exhibit.type_and_wait("\x1b[200~", 2s)
-  exhibit.press("n", until: "Generation 2 ")
-  exhibit.quit()
+  var kiosk = Kiosk.new("{program()}")
+  kiosk.press("\x1b[200~" + "nq".repeat(500_000) + "\x1b[201~n", until: "Generation 1 ")
+  kiosk.type_and_wait("\x1b[200~", 2s)
+  kiosk.press("n", until: "Generation 2 ")
+  kiosk.quit()
 }

@@ -1,14 +1,14 @@
 // Types into the built program, and checks what it draws.
-import ./kiosk { Kiosk }
+import ./kiosk { Kiosk, program }
 
 fn main() {
-  var exhibit = Kiosk.new()
-  exhibit.press(" ", until: "Generation 1")
+  var kiosk = Kiosk.new("{program()}")
+  kiosk.press(" ", until: "Generation 1")
 
   // Close a sea, start over, and step through two hours' worth of generations.
-  exhibit.press("2", until: "2 closed")
-  exhibit.press("r", until: "Generation 0")
-  exhibit.step(0, 3000)
-  exhibit.wait_for("Everyone now has the very same ancestors")
-  exhibit.quit()
+  kiosk.press("2", until: "2 closed")
+  kiosk.press("r", until: "Generation 0")
+  kiosk.step(0, 3000)
+  kiosk.wait_for("Everyone now has the very same ancestors")
+  kiosk.quit()
 }
