@@ -49,6 +49,24 @@ test "a whole paste is ignored" with scenarios {
   })
 }
 
+test "neither a key that isn't known nor a whole paste closes a trace" with scenarios {
+  scenarios.run(main.main, autostart: false, () => {
+    program = start("--seed 5")
+    press(program, "nnnnt", until: "closes the trace")
+    before = screen_of(program)
+
+    // The first is the keypad's 5.
+    for code in ["\x1b[E", "\x1b[200~x\x1b[201~"] {
+      program.type_text(code)
+      stay_silent(program, 3s)
+      expect screen_of(program) == before
+    }
+
+    press(program, "x", until: "t trace")
+    expect screen_of(program).contains("Generation 4 ")
+  })
+}
+
 test "a paste, ended or not, neither closes a page nor starts the waits again" with scenarios {
   pieces: List<Text> = each(["\x1b[200~nn"], ["\x1b[200~n", "n", "nq\x1b[201~"])
   scenarios.run(main.main, autostart: false, () => {

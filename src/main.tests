@@ -6,6 +6,7 @@ import extra/tui
 import ./cells { Cells, replay }
 import ./names
 import ./news
+import ./visits/parts { Rows }
 
 with Env = FakeEnv.new(),
   Log = FakeLog.new(),
@@ -40,18 +41,18 @@ test "it says so if there's no terminal" {
   expect main() == 1 and Log.lines.any(line => line.contains("can't use the terminal"))
 }
 
-// Runs main with these arguments, steps through three generations, and returns the screen.
-fn screen_after_three(arguments: List<Text>) -> tui.Frame {
+// Runs main with these arguments, steps through some generations, and returns the screen.
+fn screen_after(generations: Int, arguments: List<Text>) -> tui.Frame {
   Env.arguments = arguments
   Stdout.out = []
-  Stdin.after(1s, "nnn")
+  Stdin.after(1s, "n".repeat(generations))
   Stdin.after(2s, "q")
   expect main() == 0
 
   // What comes after this puts the terminal back, and wipes the display.
   leaving = Stdout.out.find_bytes("\x1b[?1049l") else panic("it didn't leave the full screen")
   frame = replay(Stdout.out[..leaving])
-  expect frame.text().contains("Generation 3")
+  expect frame.text().contains("Generation {generations} ")
   frame
 }
 
@@ -61,16 +62,16 @@ test "--seed gives that seed's history, each time" {
   var expected = App.new(seed)
   for _ in 0..3 { expected.next_generation() }
 
-  text = screen_after_three(["--seed", "{seed}"]).text()
+  text = screen_after(3, ["--seed", "{seed}"]).text()
   expect text.contains(names.founder_in_full(expected.chosen))
   expect text.contains(news.bulletin(expected.world))
-  expect screen_after_three(["--seed", "{seed}"]).text() == text
-  expect screen_after_three(["--seed", "6"]).text() != text
+  expect screen_after(3, ["--seed", "{seed}"]).text() == text
+  expect screen_after(3, ["--seed", "6"]).text() != text
 }
 
 test "without --seed, each run has a new history" {
   run_as_written()
-  expect Set.of(List.filled_by(3, _ => screen_after_three([]).text())).size == 3
+  expect Set.of(List.filled_by(3, _ => screen_after(3, []).text())).size == 3
 }
 
 test "a seed that isn't a whole number from 0 up is refused, before the terminal is touched" {
@@ -83,9 +84,25 @@ test "a seed that isn't a whole number from 0 up is refused, before the terminal
 test "on a terminal with 16 colors, those who aren't descendants can be seen" {
   run_as_written()
   Env.vars["TERM"] = each("linux", "xterm", "screen")
-  others = Cells.of(screen_after_three(["--seed", "5"])).with_marks("○")
+  others = Cells.of(screen_after(3, ["--seed", "5"])).with_marks("○")
   expect others.size > 100
   for someone in others { expect someone.style.color != someone.style.background }
+}
+
+test "with NO_COLOR, no cell has a color, and the bars and the marks tell people apart" {
+  run_as_written()
+  Env.vars["NO_COLOR"] = "1"
+  frame = screen_after(9, ["--seed", "5"])
+  plain = tui.Style {}
+  for run in frame.runs().flat_map(runs => copy runs) {
+    expect run.style.color == plain.color and run.style.background == plain.background
+  }
+
+  (text, rows) = (frame.text(), Rows.of(frame.rows))
+  expect text.lines()[rows.panel].contains(" 54 of 120")
+  expect text.lines()[rows.panel + 1].contains(" 12 of 120")
+  map = text.lines()[rows.map..rows.labels].join("")
+  expect (map.count("◆"), map.count("●"), map.count("○")) == (12, 42, 66)
 }
 
 test "with --exhibit, keys that are typed before the first frame don't end it" {

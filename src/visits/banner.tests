@@ -45,6 +45,16 @@ test "the banner asks for a sea to be opened, and says that the genes are gone" 
   expect visit.says("A closed sea holds the family back. Press 3 to open it.")
 }
 
+test "no sea is blamed in generation 0, and after that the westernmost is blamed first" {
+  var visit = Visit.new(seed: 5, keys: "34")
+  expect visit.headline() == "Will Adun of Dunu become everybody's ancestor?"
+  expect not visit.says("closed sea")
+  visit.press("n")
+  expect visit.detail() == "A closed sea holds the family back. Press 3 to open it."
+  visit.press("3")
+  expect visit.detail() == "A closed sea holds the family back. Press 4 to open it."
+}
+
 test "a closed sea isn't blamed while the family can get to its far shore another way" {
   var visit = Visit.new(seed: 38, keys: "nnn1")
   expect visit.family().map(count => count > 0) == [true, false, true, false, false]

@@ -110,6 +110,14 @@ test "closing its sea turns a sent boat back, until the sea is opened again" {
   expect visit.after("3n").text() == Visit.new(seed: 5, keys: "bn").text()
 }
 
+test "when a sent boat is turned back, its sailor's own voyage stays given up" {
+  var sent = Visit.new(seed: 15, keys: "nb2n"), unsent = Visit.new(seed: 15, keys: "n2n")
+  expect sent.says("Adi of Kesi") and sent.family() == [0, 0, 10, 0, 0]
+  expect sent.has_bars(10, 9) and sent.says("sailed 3 of 240")
+  expect unsent.family().map(count => count > 0) == [false, false, true, true, false]
+  expect unsent.has_bars(7, 7) and unsent.says("sailed 4 of 240")
+}
+
 test "on an open page, b only closes it" {
   var visit = Visit.new(seed: 5, keys: "?btbn")
   expect visit.family() == [0, 0, 0, 2, 0] and visit.says("sailed 5 of")

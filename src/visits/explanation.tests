@@ -3,7 +3,7 @@ import ../news
 import ../palette
 import ./instructions { follow_instructions, tall }
 import ./tour { take_tour }
-import ./visit { Visit, left }
+import ./visit { Visit, left, right }
 
 test "? explains the exhibit while time stands still, and the next key only closes it" {
   var visit = Visit.new(keys: " ?")
@@ -12,6 +12,15 @@ test "? explains the exhibit while time stands still, and the next key only clos
   visit.press(each("n", "q", " ", "?", left))
   expect not visit.says("What am I looking at?") and not visit.session.has_quit()
   expect visit.exhibit.world.number == 0 and visit.exhibit.is_running
+}
+
+test "an arrow that closes the explanation doesn't choose a founder" {
+  var visit = Visit.new(seed: 5)
+  before = visit.text()
+  visit.press("?" + right)
+  expect visit.text() == before and visit.says("Adun of Dunu")
+  visit.press(right)
+  expect visit.headline() == "Will Corun of Dunu become everybody's ancestor?"
 }
 
 test "the explanation gives each mark its meaning and its color" {

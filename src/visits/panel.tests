@@ -1,4 +1,4 @@
-// The chart and the two rows of chromosomes, in histories that once showed a fault.
+// The chart and the two rows of chromosomes, as they are on the whole screen.
 import ../palette
 import ./parts { chart_column, panel_column }
 import ./visit { Visit }
@@ -14,6 +14,11 @@ fn Visit.newest_column(edit self) -> (Int, Int) {
   }
 
   panic("the chart is empty")
+}
+
+// The words on the chart's axis, which shares its row with the count of those who have sailed.
+fn Visit.axis(edit self) -> Text {
+  @row(@rows().news - 1).words().list().last_items(3).join(" ")
 }
 
 // Chromosomes and their pieces are counted from 1.
@@ -57,6 +62,14 @@ test "the chart doesn't double the carriers of a small family" {
 test "a small family with no carriers is all gold on the chart" {
   var visit = Visit.new(seed: 5, keys: "1234" + "n".repeat(60))
   expect visit.has_bars(24, 0) and visit.newest_column() == (0, 7)
+}
+
+test "the chart moves on after generation 100, and the banner keeps the dates that it drops" {
+  var visit = Visit.new(seed: 5, keys: "n".repeat(100))
+  expect visit.axis() == "generation 0 100"
+  visit.press("n".repeat(30))
+  expect visit.axis() == "generation 30 130" and visit.says("sailed 520 of 15,600")
+  expect visit.detail() == "Reached everyone in generation 17. Last piece lost in generation 107."
 }
 
 test "the top carrier has none of the pieces that everybody has lost" {

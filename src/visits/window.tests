@@ -12,6 +12,15 @@ test "a screen of any size can be drawn" (columns: u8, rows: u8) {
   expect visit.frame().rows == rows
 }
 
+test "from 38 rows up, the panel is double-spaced" {
+  // These rows are counted from 1.
+  (height, descendants, carriers, sailed) = each((37, 31, 32, 35), (38, 27, 29, 35))
+  var visit = Visit.new(size: (80, height), seed: 5)
+  expect visit.row(descendants - 1).starts_with("● Descendants")
+  expect visit.row(carriers - 1).starts_with("◆ Carry genes")
+  expect visit.row(sailed - 1).starts_with("» Have sailed")
+}
+
 test "a trace can be drawn in a window of any size, or else it closes" (columns: u8, rows: u8) {
   var visit = Visit.new(seed: 5, keys: "n".repeat(8) + "t")
   visit.resize((Int(columns), Int(rows)))
