@@ -1,8 +1,8 @@
 // Where the highlight of a trace starts on the map, and how the arrows move it.
+import ./direction { Direction }
 import ./genome { Founder }
 import ./islands { Island, Place, island_count, island_of, population, reading_order, spot_of }
 import ./person { Person }
-import ./roll { Direction }
 
 // The first descendant on the island that's farthest from the founder's, the western on a tie.
 // If there are none, it's the first person on the founder's island.

@@ -1,6 +1,7 @@
 // The roll of founders: a mark for each under their island, which shows how their line stands.
 import extra/tui { Color, Frame }
 import ./app { App }
+import ./direction { Direction }
 import ./genome { Founder }
 import ./islands { island_of, island_size, population }
 import ./palette { bold, ink }
@@ -34,8 +35,6 @@ pub fn standing(world: World, founder: Founder) -> Standing {
     :universal => if family.is_ghost() { :ghost } else { :universal }
   }
 }
-
-pub type Direction = left | right | up | down
 
 // The founder who's next to this one on the roll, which wraps around at its edges.
 pub fn neighbor(founder: Founder, direction: Direction) -> Founder {

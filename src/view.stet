@@ -4,6 +4,7 @@ import extra/tui { Run }
 import ./about
 import ./app { App }
 import ./chart
+import ./direction { Direction }
 import ./highlight
 import ./islands
 import ./news
@@ -54,7 +55,8 @@ fn handle_keys(edit exhibit: App, is_too_small: Bool, can_quit: Bool) {
 
     exhibit.on_any_key()
     had_page = exhibit.page is not none
-    press_on_page(edit exhibit, if is_too_small { none } else { arrow_of(event) })
+    arrow = if event is :key(key, _) { Direction.of(key) } else { none }
+    press_on_page(edit exhibit, if is_too_small { none } else { arrow })
 
     // If these were passed on, term_ui would end or suspend the program.
     if not can_quit and event is :key(:char('c' | 'z'), :ctrl) { return true }
@@ -63,10 +65,10 @@ fn handle_keys(edit exhibit: App, is_too_small: Bool, can_quit: Bool) {
     had_page and not is_too_small and event is :key(_, :plain)
   })
 
-  if ui.is_pressed(:left) { exhibit.chosen = roll.neighbor(exhibit.chosen, :left) }
-  if ui.is_pressed(:right) { exhibit.chosen = roll.neighbor(exhibit.chosen, :right) }
-  if ui.is_pressed(:up) { exhibit.chosen = roll.neighbor(exhibit.chosen, :up) }
-  if ui.is_pressed(:down) { exhibit.chosen = roll.neighbor(exhibit.chosen, :down) }
+  for direction in Direction.all {
+    if ui.is_pressed(direction.key) { exhibit.chosen = roll.neighbor(exhibit.chosen, direction) }
+  }
+
   for crossing in 0..islands.crossing_count {
     if ui.is_pressed(:char(Char('1' + u8(crossing)))) { exhibit.toggle_crossing(crossing) }
   }
@@ -80,14 +82,6 @@ fn handle_keys(edit exhibit: App, is_too_small: Bool, can_quit: Bool) {
   if can_quit and is_letter_pressed('q') { ui.quit() }
 }
 
-table arrow_of(event: tui.Event) -> roll.Direction? {
-  :key(:left, _)  => :left
-  :key(:right, _) => :right
-  :key(:up, _)    => :up
-  :key(:down, _)  => :down
-  else            => none
-}
-
 fn open_trace(edit exhibit: App) {
   // Tracing changes nothing else: not the history, the seas, the founder or the clock.
   claim app.differ_only_in_page(exhibit, old exhibit)
@@ -96,7 +90,7 @@ fn open_trace(edit exhibit: App) {
 }
 
 // An arrow moves a trace's highlight. Otherwise a key closes whichever page is open.
-fn press_on_page(edit exhibit: App, arrow: roll.Direction?) {
+fn press_on_page(edit exhibit: App, arrow: Direction?) {
   claim app.differ_only_in_page(exhibit, old exhibit)
 
   exhibit.page = if exhibit.page is some(:trace(place)) and arrow is some(direction) {
