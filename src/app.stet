@@ -1,7 +1,9 @@
 // The exhibit: a world, the founder who's being followed in it, and the passing of time.
 import random { Rng }
+import ./direction { Direction }
 import ./generation { follows }
 import ./genome { Founder }
+import ./highlight
 import ./islands { Crossing, Place, population }
 import ./world { World }
 
@@ -20,9 +22,8 @@ const start_over_after = 3m
 // When it plays by itself, the end of a line stays on the screen for this many generations.
 const generations_of_mourning = 3
 
-// What a visitor can open. A trace has the place of the living person who's highlighted, and is
-// only a message if the history is too long to trace.
-pub type Page = explanation | trace(Place)
+// What a visitor can open. A trace has the place of the living person who's highlighted.
+pub type Page = explanation | trace(Place) | too_long_to_trace
 
 pub type App {
   pub readonly world: World,
@@ -30,7 +31,7 @@ pub type App {
   // A new world waits, so that a visitor can choose a founder before anything happens.
   pub readonly is_running: Bool = false,
   // Time stands still while a page is open.
-  pub page: Page? = none,
+  pub readonly page: Page? = none,
   // How many ticks the living generation has had.
   pub readonly age: Size = 0,
   // The time since the last key, or since this world began.
@@ -39,8 +40,10 @@ pub type App {
 }
   // The clock never runs past the end of a generation, which would then last for ever.
   claim @age < ticks_per_generation
+  // An open trace always has a pedigree to look in.
+  claim if @page is some(:trace(_)) { @world.pedigree is not none }
 
-pub spec fn differ_only_in_page(one: App, other: App) -> Bool {
+spec fn differ_only_in_page(one: App, other: App) -> Bool {
   identical(one, App { ..other, page: one.page })
 }
 
@@ -66,9 +69,44 @@ pub fn App.send_boat(edit self) {
   @world.send_boat(@chosen)
 }
 
+pub fn App.open_explanation(edit self) {
+  claim differ_only_in_page(self, old self)
+
+  @page = :explanation
+}
+
+pub fn App.open_trace(edit self) {
+  // Tracing changes nothing else: not the history, the seas, the founder or the clock.
+  claim differ_only_in_page(self, old self)
+
+  @page = if @world.pedigree is none {
+    :too_long_to_trace
+  } else {
+    :trace(highlight.start(@world.living.people, @chosen))
+  }
+}
+
+// An arrow moves a trace's highlight, and doesn't close the message that stands in for a trace.
+// Otherwise a key closes the page.
+pub fn App.press_on_page(edit self, arrow: Direction?) {
+  claim differ_only_in_page(self, old self)
+
+  match (@page, arrow) {
+    (some(:trace(place)), some(direction)) => @page = :trace(highlight.neighbor(place, direction))
+    (some(:too_long_to_trace), some(_)) => {}
+    else => @close_page()
+  }
+}
+
+pub fn App.close_page(edit self) {
+  claim differ_only_in_page(self, old self)
+
+  @page = none
+}
+
 // The person who's being traced, if anybody is.
 pub fn App.highlighted(self) -> Place? {
-  if @page is some(:trace(place)) and @world.pedigree is not none { place } else { none }
+  if @page is some(:trace(place)) { place } else { none }
 }
 
 pub fn App.on_any_key(edit self) { @idle = 0s }
@@ -131,6 +169,8 @@ fn App.play_unattended(edit self) {
 }
 
 pub fn App.next_generation(edit self) {
+  require @page is none
+
   @world.advance()
   @age = 0
 }

@@ -74,7 +74,7 @@ test "unattended, it stays with a founder whose line goes on" {
 test "it starts over even if the last visitor left the explanation open" {
   var exhibit = App.new(1)
   exhibit.next_generation()
-  exhibit.page = :explanation
+  exhibit.open_explanation()
   exhibit.wait(1m - tick)
   expect exhibit.world.number == 1 and exhibit.page == :explanation
   exhibit.wait(2m)
@@ -90,7 +90,7 @@ test "when it plays on, it keeps the history and the seas, and leaves a line tha
   ended = exhibit.world.lines.find_where(family => family.fate == :ended and family.since == 1)
     else panic("none")
   exhibit.chosen = ended
-  if each(false, true) { exhibit.page = :explanation }
+  if each(false, true) { exhibit.open_explanation() }
   var expected = copy exhibit.world
   expected.advance()
 

@@ -12,7 +12,7 @@ import ./sea_map
 import ./world { World }
 
 pub fn show(world: World, founder: Founder, place: Place) {
-  past = world.pedigree else return show_refusal()
+  past = world.pedigree else panic("App has a trace open only while there's a pedigree")
   someone = world.living.people[place]
   name = names.founder_in_full(founder)
   line = descent.find(past, founder, place)
@@ -34,7 +34,7 @@ fn length_of(line: [Member]) -> Text {
   "{(line.size - 1).with_noun("generation", "generations")} and {boats}"
 }
 
-fn show_refusal() {
+pub fn show_too_long() {
   ui.spacer()
   ui.label("This history is too long to trace.", style: bold(palette.white), align: :center)
   ui.label("Tracing works up to generation {last_traceable}.", align: :center)

@@ -5,7 +5,6 @@ import ./about
 import ./app { App }
 import ./chart
 import ./direction { Direction }
-import ./highlight
 import ./islands
 import ./news
 import ./palette { bold, ink }
@@ -40,7 +39,7 @@ pub fn show(edit exhibit: App, can_quit: Bool) {
       ui.text("Please make the window at least {min_columns} by {min_rows}{way_out}.")
 
       // A page can't be seen here, so it mustn't stop time.
-      if exhibit.page is not none and ui.after("close", app.tick) { exhibit.page = none }
+      if exhibit.page is not none and ui.after("close", app.tick) { exhibit.close_page() }
     } else {
       ui.column(height: :fill, style: ink(palette.white), () => screen(exhibit, rows, can_quit))
       if exhibit.page == :explanation { about.show() }
@@ -56,7 +55,7 @@ fn handle_keys(edit exhibit: App, is_too_small: Bool, can_quit: Bool) {
     exhibit.on_any_key()
     had_page = exhibit.page is not none
     arrow = if event is :key(key, _) { Direction.of(key) } else { none }
-    press_on_page(edit exhibit, if is_too_small { none } else { arrow })
+    if is_too_small { exhibit.close_page() } else { exhibit.press_on_page(arrow) }
 
     // If these were passed on, term_ui would end or suspend the program.
     if not can_quit and event is :key(:char('c' | 'z'), :ctrl) { return true }
@@ -77,27 +76,9 @@ fn handle_keys(edit exhibit: App, is_too_small: Bool, can_quit: Bool) {
   if is_letter_pressed('b') { exhibit.send_boat() }
   if is_letter_pressed('n') { exhibit.next_generation() }
   if is_letter_pressed('r') { exhibit.start_over() }
-  if is_letter_pressed('t') { open_trace(edit exhibit) }
-  if ui.is_pressed(:char('?')) or is_letter_pressed('h') { exhibit.page = :explanation }
+  if is_letter_pressed('t') { exhibit.open_trace() }
+  if ui.is_pressed(:char('?')) or is_letter_pressed('h') { exhibit.open_explanation() }
   if can_quit and is_letter_pressed('q') { ui.quit() }
-}
-
-fn open_trace(edit exhibit: App) {
-  // Tracing changes nothing else: not the history, the seas, the founder or the clock.
-  claim app.differ_only_in_page(exhibit, old exhibit)
-
-  exhibit.page = :trace(highlight.start(exhibit.world.living.people, exhibit.chosen))
-}
-
-// An arrow moves a trace's highlight. Otherwise a key closes whichever page is open.
-fn press_on_page(edit exhibit: App, arrow: Direction?) {
-  claim app.differ_only_in_page(exhibit, old exhibit)
-
-  exhibit.page = if exhibit.page is some(:trace(place)) and arrow is some(direction) {
-    :trace(highlight.neighbor(place, direction))
-  } else {
-    none
-  }
 }
 
 // Somebody may have left Caps Lock on.
@@ -113,10 +94,10 @@ fn screen(exhibit: App, rows: Size, can_quit: Bool) {
   // A trace takes just the rows of what it replaces, so that the map doesn't move.
   panel_rows = panel.rows * if rows >= roomy_rows { 2 } else { 1 }
   ui.column(height: :fixed(rows_around_panel + panel_rows), () => {
-    if exhibit.page is some(:trace(place)) {
-      trace_page.show(exhibit.world, exhibit.chosen, place)
-    } else {
-      founders(exhibit, panel_rows)
+    match exhibit.page {
+      some(:trace(place)) => trace_page.show(exhibit.world, exhibit.chosen, place)
+      some(:too_long_to_trace) => trace_page.show_too_long()
+      some(:explanation) | none => founders(exhibit, panel_rows)
     }
   })
 
@@ -167,18 +148,20 @@ fn banner(shown: news.Banner) {
 
 // The keys that work now, and what each does.
 fn offered_keys(exhibit: App, can_quit: Bool) -> List<(Str, Str)> {
-  if exhibit.page == :explanation { return [("Any key", "closes the explanation")] }
-  if exhibit.highlighted() is not none {
-    return [("←↑↓→", "choose a person"), ("Any other key", "closes the trace")]
+  match exhibit.page {
+    some(:explanation) => [("Any key", "closes the explanation")]
+    some(:trace(_)) => [("←↑↓→", "choose a person"), ("Any other key", "closes the trace")]
+    some(:too_long_to_trace) => [("Any key but an arrow", "closes this message")]
+    none => ordinary_keys(exhibit.is_running, can_quit)
   }
+}
 
-  if exhibit.page is some(:trace(_)) { return [("Any key but an arrow", "closes this message")] }
-
-  // With q, these take all of 80 columns.
+// With q, these take all of 80 columns.
+fn ordinary_keys(is_running: Bool, can_quit: Bool) -> List<(Str, Str)> {
   var keys: List<(Str, Str)> = [
     ("←↑↓→", "founder"),
     ("1-4", "seas"),
-    ("Space", if exhibit.is_running { "pause" } else { "play " }),
+    ("Space", if is_running { "pause" } else { "play " }),
     ("n", "next"),
     ("r", "restart"),
     ("t", "trace"),
