@@ -1,11 +1,10 @@
-// What the screen shows, and what each key does.
+// The layout of the screen.
 import extra/term_ui as ui
 import extra/tui { Run }
 import ./about
 import ./app { App }
 import ./chart
-import ./direction { Direction }
-import ./islands
+import ./controls
 import ./news
 import ./palette { bold, ink }
 import ./panel
@@ -33,57 +32,15 @@ pub fn show(edit exhibit: App, can_quit: Bool) {
 
   ui.with_size((columns, rows) => {
     is_too_small = columns < min_columns or rows < min_rows
-    handle_keys(edit exhibit, is_too_small, can_quit)
+    controls.handle_keys(edit exhibit, is_too_small, can_quit)
     if is_too_small {
       way_out = if can_quit { ", or press q to quit" } else { "" }
       ui.text("Please make the window at least {min_columns} by {min_rows}{way_out}.")
-
-      // A page can't be seen here, so it mustn't stop time.
-      if exhibit.page is not none and ui.after("close", app.tick) { exhibit.close_page() }
     } else {
       ui.column(height: :fill, style: ink(palette.white), () => screen(exhibit, rows, can_quit))
       if exhibit.page == :explanation { about.show() }
     }
   })
-}
-
-fn handle_keys(edit exhibit: App, is_too_small: Bool, can_quit: Bool) {
-  ui.intercept_keys(event => {
-    // A paste isn't a key, and one that a silence ended comes after the visitor's last key.
-    if event is :paste(_) { return true }
-
-    exhibit.on_any_key()
-    had_page = exhibit.page is not none
-    arrow = if event is :key(key, _) { Direction.of(key) } else { none }
-    if is_too_small { exhibit.close_page() } else { exhibit.press_on_page(arrow) }
-
-    // If these were passed on, term_ui would end or suspend the program.
-    if not can_quit and event is :key(:char('c' | 'z'), :ctrl) { return true }
-
-    // A key that goes to a page in view does nothing else, but Ctrl-C and the like still work.
-    had_page and not is_too_small and event is :key(_, :plain)
-  })
-
-  for direction in Direction.all {
-    if ui.is_pressed(direction.key) { exhibit.chosen = roll.neighbor(exhibit.chosen, direction) }
-  }
-
-  for crossing in 0..islands.crossing_count {
-    if ui.is_pressed(:char(Char('1' + u8(crossing)))) { exhibit.toggle_crossing(crossing) }
-  }
-
-  if ui.is_pressed(:char(' ')) or ui.is_pressed(:enter) { exhibit.toggle_running() }
-  if is_letter_pressed('b') { exhibit.send_boat() }
-  if is_letter_pressed('n') { exhibit.next_generation() }
-  if is_letter_pressed('r') { exhibit.start_over() }
-  if is_letter_pressed('t') { exhibit.open_trace() }
-  if ui.is_pressed(:char('?')) or is_letter_pressed('h') { exhibit.open_explanation() }
-  if can_quit and is_letter_pressed('q') { ui.quit() }
-}
-
-// Somebody may have left Caps Lock on.
-fn is_letter_pressed(letter: Char) -> Bool {
-  ui.is_pressed(:char(letter)) or ui.is_pressed(:char(letter.upper_ascii()))
 }
 
 fn screen(exhibit: App, rows: Size, can_quit: Bool) {
@@ -146,34 +103,9 @@ fn banner(shown: news.Banner) {
   })
 }
 
-// The keys that work now, and what each does.
-fn offered_keys(exhibit: App, can_quit: Bool) -> List<(Str, Str)> {
-  match exhibit.page {
-    some(:explanation) => [("Any key", "closes the explanation")]
-    some(:trace(_)) => [("←↑↓→", "choose a person"), ("Any other key", "closes the trace")]
-    some(:too_long_to_trace) => [("Any key but an arrow", "closes this message")]
-    none => ordinary_keys(exhibit.is_running, can_quit)
-  }
-}
-
-// With q, these take all of 80 columns.
-fn ordinary_keys(is_running: Bool, can_quit: Bool) -> List<(Str, Str)> {
-  var keys: List<(Str, Str)> = [
-    ("←↑↓→", "founder"),
-    ("1-4", "seas"),
-    ("Space", if is_running { "pause" } else { "play " }),
-    ("n", "next"),
-    ("r", "restart"),
-    ("t", "trace"),
-    ("?", "about"),
-  ]
-  if can_quit { keys.push(("q", "quit")) }
-  keys
-}
-
 fn key_line(exhibit: App, can_quit: Bool) {
   var runs = List<Run>()
-  for (key, action) in offered_keys(exhibit, can_quit) {
+  for (key, action) in controls.offered_keys(exhibit, can_quit) {
     gap = if runs.is_empty() { "" } else { "  " }
     runs.push(Run { text: "{gap}{key}", style: bold(palette.white, palette.slate) })
     runs.push(Run { text: " {action}", style: ink(palette.gray, palette.slate) })
