@@ -1,35 +1,14 @@
 // Who sails, and where to, when a visitor sends a boat.
 import ./genome { Founder }
-import ./islands {
-  Island, Place, Seas, Voyage, crossing_count, island_of, population, reading_order,
-}
+import ./islands { Seas, Voyage, crossing_count, population }
 import ./person { Person }
-
-pub spec fn lives_on(island: Int, founder: Founder, people: [Person]) -> Bool {
-  people.size == population and any place in 0..population {
-    island_of(place) == island and people[place].ancestors[founder]
-  }
-}
+import ./whereabouts { first_descendant, lives_on }
 
 // Whether a crossing is open, and has descendants on one shore and none on the other.
 pub spec fn leads_onward(crossing: Int, founder: Founder, people: [Person], seas: Seas) -> Bool {
   0 <= crossing < crossing_count
     and seas[crossing]
     and lives_on(crossing, founder, people) != lives_on(crossing + 1, founder, people)
-}
-
-fn first_descendant(people: [Person], founder: Founder, island: Island) -> Place? {
-  require people.size == population
-  claim (result is not none) == lives_on(island, founder, people)
-  claim if result is some(place) {
-    island_of(place) == island and people[place].ancestors[founder]
-  }
-
-  for place in reading_order(island) {
-    if people[place].descends_from(founder) { return place }
-  }
-
-  none
 }
 
 // The boat takes the westernmost open crossing that has descendants on just one shore.

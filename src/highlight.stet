@@ -3,6 +3,7 @@ import ./direction { Direction }
 import ./genome { Founder }
 import ./islands { Island, Place, island_count, island_of, population, reading_order, spot_of }
 import ./person { Person }
+import ./whereabouts { first_descendant }
 
 // The first descendant on the island that's farthest from the founder's, the western on a tie.
 // If there are none, it's the first person on the founder's island.
@@ -10,9 +11,7 @@ pub fn start(people: [Person], founder: Founder) -> Place {
   home = island_of(founder)
   all_islands: List<Island> = List.filled_by(island_count, island => island)
   for island in all_islands.sorted_by(island => (-(island - home).abs(), island)) {
-    for place in reading_order(island) {
-      if people[place].descends_from(founder) { return place }
-    }
+    if first_descendant(people, founder, island) is some(place) { return place }
   }
 
   reading_order(home)[0]

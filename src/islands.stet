@@ -48,6 +48,10 @@ fn spots_in_rows() -> List<(HalfSteps, Int)> {
 
 pub fn spot_of(place: Place) -> (Int, Int) { spots[place % island_size] }
 
+// The first island's places as one reads a page. Every frame needs them, so they're sorted once.
+const page_order =
+  List.filled_by(island_size, nth => nth).sorted_by(nth => (spots[nth].1, spots[nth].0))
+
 // The places on an island as one reads a page.
 pub fn reading_order(island: Island) -> List<Place> {
   claim every place in result { island_of(place) == island }
@@ -55,8 +59,7 @@ pub fn reading_order(island: Island) -> List<Place> {
     if island_of(place) == island { result.has(place) }
   }
 
-  places: List<Place> = List.filled_by(island_size, nth => island * island_size + nth)
-  places.sorted_by(place => (spot_of(place).1, spot_of(place).0))
+  page_order.map(nth => island * island_size + nth)
 }
 
 // A person's wish to move to the next island, which they get if the crossing is open.

@@ -1,10 +1,9 @@
 // What the display announces about the chosen founder, and about the others.
 import ./genome { Founder }
-import ./islands {
-  Crossing, Island, Seas, crossing_count, island_count, island_of, island_size, population,
-}
+import ./islands { Crossing, Seas, crossing_count, island_count, population }
 import ./line { Fate, is_true_fate }
 import ./names
+import ./whereabouts
 import ./world { World }
 
 pub type Announcement = just_founded | spreading | ended | universal | ghost
@@ -73,15 +72,6 @@ pub fn banner(world: World, founder: Founder, is_running: Bool, has_page: Bool =
 
   // While a page is open, a key would only close it.
   Banner { kind, headline, detail: if has_page { facts } else { "{facts} {request}".trim() } }
-}
-
-fn is_reached(world: World, founder: Founder, island: Island) -> Bool {
-  claim result == any place in 0..population {
-    island_of(place) == island and world.living.people[place].ancestors[founder]
-  }
-
-  start = island * island_size
-  world.living.people[start..start + island_size].any(someone => someone.descends_from(founder))
 }
 
 // Whether a descendant lives on an island, or could get there over open crossings.
@@ -153,7 +143,7 @@ fn barrier(seas: Seas, reached: [Bool]) -> Crossing? {
 fn progress(world: World, founder: Founder) -> Wording {
   following = "Following {names.founder_in_full(founder)}"
   has_lost_genes = world.lines[founder].tally.carriers == 0
-  reached = List.filled_by(island_count, island => is_reached(world, founder, island))
+  reached = whereabouts.homes(world.living.people, founder)
   if barrier(world.seas, reached) is some(crossing) {
     // The second line has no room for the genes.
     return Wording {
