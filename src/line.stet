@@ -23,7 +23,7 @@ pub fn Tally.of(founder: Founder, people: [Person]) -> Tally {
   Tally { descendants, carriers }
 }
 
-pub type Fate = undecided | ended | universal
+pub type Fate = spreading | ended | universal
 
 // Whether this is the truth about a founder, given everyone who's alive.
 pub spec fn is_true_fate(fate: Fate, founder: Founder, people: [Person]) -> Bool {
@@ -38,7 +38,7 @@ pub type Line {
   pub readonly tally: Tally = Tally { descendants: 1, carriers: 1 },
   // The tallies of the latest generations, up to and including the living one.
   pub readonly history: List<Tally> = [],
-  pub readonly fate: Fate = :undecided,
+  pub readonly fate: Fate = :spreading,
   // The generation in which the line met its fate.
   pub readonly since: Size = 0,
   // The first generation in which nobody carried the founder's genes.
@@ -69,7 +69,7 @@ pub fn Line.record(edit self, founder: Founder, people: [Person], number: Size) 
   } else if @tally.descendants == 0 {
     :ended
   } else {
-    :undecided
+    :spreading
   }
 
   if fate != @fate { (@fate, @since) = (fate, number) }

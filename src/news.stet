@@ -3,48 +3,31 @@ import ./genome { Founder }
 import ./islands { Crossing, Seas, crossing_count, island_count, population }
 import ./line { Fate, is_true_fate }
 import ./names
+import ./standing { Standing }
 import ./whereabouts
 import ./world { World }
 
-pub type Announcement = just_founded | spreading | ended | universal | ghost
-
-pub fn announcement(world: World, founder: Founder) -> Announcement {
-  spec people = world.living.people
-  claim (result is :universal | :ghost) == (every someone in people { someone.ancestors[founder] })
-  claim (result == :ended) == (every someone in people { not someone.ancestors[founder] })
-  claim (result == :ghost) == (every someone in people {
-    someone.ancestors[founder] and not someone.genome.has_piece_of(founder)
-  })
-
-  family = world.lines[founder]
-  match family.fate {
-    :undecided => if world.number == 0 { :just_founded } else { :spreading }
-    :ended => :ended
-    :universal => if family.is_ghost() { :ghost } else { :universal }
-  }
-}
-
 // The two lines of the banner.
-pub data Banner { kind: Announcement, headline: Text, detail: Text }
+pub data Banner { standing: Standing, headline: Text, detail: Text }
 
 // The second line is the facts and then the request, which alone may ask for a key.
 data Wording { headline: Text, facts: Text = "", request: Text = "" }
 
 pub fn banner(world: World, founder: Founder, is_running: Bool, has_page: Bool = false) -> Banner {
-  claim result.kind == announcement(world, founder)
+  claim result.standing == Standing.of(world, founder)
 
-  kind = announcement(world, founder)
+  standing = Standing.of(world, founder)
   name = names.founder_in_full(founder)
   family = world.lines[founder]
   reached = "Reached everyone in generation {family.since}."
   question = "Will {name} become everybody's ancestor?"
-  Wording { headline, facts, request } = match kind {
-    :just_founded if is_running => Wording {
+  Wording { headline, facts, request } = match standing {
+    :spreading if world.number == 0 and is_running => Wording {
       headline: question,
       facts: "The founders are pairing off.",
       request: "Choose another with the arrow keys at any time.",
     }
-    :just_founded => Wording {
+    :spreading if world.number == 0 => Wording {
       headline: question,
       request: "Choose a founder with the arrow keys, and press Space to find out.",
     }
@@ -71,7 +54,7 @@ pub fn banner(world: World, founder: Founder, is_running: Bool, has_page: Bool =
   }
 
   // While a page is open, a key would only close it.
-  Banner { kind, headline, detail: if has_page { facts } else { "{facts} {request}".trim() } }
+  Banner { standing, headline, detail: if has_page { facts } else { "{facts} {request}".trim() } }
 }
 
 // Whether a descendant lives on an island, or could get there over open crossings.

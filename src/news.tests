@@ -6,12 +6,12 @@ fn after(generations: Int, closed: [Crossing] = []) -> World {
 }
 
 test "the words of every banner are true of the people alive, and fit the screen" {
-  var world = World.new(u64(each(1..4))), kinds = Set<Announcement>()
+  var world = World.new(u64(each(1..4))), standings = Set<Standing>()
   for _ in 0..45 {
     people = world.living.people
     for founder in 0..population {
       shown = banner(world, founder, is_running: founder % 2 == 0)
-      kinds.add(shown.kind)
+      standings.add(shown.standing)
       is_universal = people.all(someone => someone.descends_from(founder))
       has_genes = people.any(someone => someone.carries(founder))
       expect shown.headline.contains(names.founder_in_full(founder))
@@ -26,7 +26,7 @@ test "the words of every banner are true of the people alive, and fit the screen
     world.advance()
   }
 
-  expect kinds.size == Announcement.all.size
+  expect standings.size == Standing.all.size
 }
 
 test "a ghost's banner dates both its spread and the loss of its genes" {

@@ -1,40 +1,17 @@
 // The roll of founders: a mark for each under their island, which shows how their line stands.
-import extra/tui { Color, Frame }
+import extra/tui { Frame }
 import ./app { App }
 import ./direction { Direction }
 import ./genome { Founder }
 import ./islands { island_of, island_size, population }
 import ./palette { bold, ink }
 import ./sea_map
-import ./world { World }
+import ./standing { Standing }
 
 // Founders are listed in columns of this many.
 pub const rows = 2
 
 const spaced_legend_columns = 85
-
-pub table Standing | mark: Str | color: Color  | meaning: Str {
-  living           | "•"       | palette.white | "spreading"
-  ended            | "×"       | palette.gray  | "ended"
-  universal        | "♦"       | palette.pink  | "everybody's ancestor"
-  ghost            | "☼"       | palette.gold  | "ancestor of all, no genes"
-}
-
-pub fn standing(world: World, founder: Founder) -> Standing {
-  spec people = world.living.people
-  claim (result is :universal | :ghost) == (every someone in people { someone.ancestors[founder] })
-  claim (result == :ended) == (every someone in people { not someone.ancestors[founder] })
-  claim (result == :ghost) == (every someone in people {
-    someone.ancestors[founder] and not someone.genome.has_piece_of(founder)
-  })
-
-  family = world.lines[founder]
-  match family.fate {
-    :undecided => :living
-    :ended => :ended
-    :universal => if family.is_ghost() { :ghost } else { :universal }
-  }
-}
 
 // The founder who's next to this one on the roll, which wraps around at its edges.
 pub fn neighbor(founder: Founder, direction: Direction) -> Founder {
@@ -57,17 +34,17 @@ pub fn draw(edit frame: Frame, exhibit: App) {
   for founder in 0..population {
     from_middle = (founder % island_size - island_size / 2).floor_div(rows)
     column = sea_map.middle_column(island_of(founder), frame.columns) + from_middle * step
-    status = standing(exhibit.world, founder)
-    style = tui.Style { ..ink(status.color, palette.slate), reverse: founder == exhibit.chosen }
-    frame.put(column, founder % rows, status.mark, style)
+    standing = Standing.of(exhibit.world, founder)
+    style = tui.Style { ..ink(standing.color, palette.slate), reverse: founder == exhibit.chosen }
+    frame.put(column, founder % rows, standing.mark, style)
   }
 
   // At 80 columns the legend takes the whole row, so it's only spaced out in a wider window.
   space = if frame.columns >= spaced_legend_columns { " " } else { "" }
   frame.put(0, rows, "{space}Founders:", bold(palette.gray, palette.slate))
-  for status in Standing.all {
-    frame.append("{space} {status.mark} ", ink(status.color, palette.slate))
-    frame.append(status.meaning, ink(palette.gray, palette.slate))
+  for standing in Standing.all {
+    frame.append("{space} {standing.mark} ", ink(standing.color, palette.slate))
+    frame.append(standing.meaning, ink(palette.gray, palette.slate))
   }
 }
 

@@ -1,4 +1,6 @@
+import extra/tui { Color }
 import ./cells { Cells, Found }
+import ./world { World }
 
 // The founders' marks in order, without the legend below them.
 fn drawn(exhibit: App, columns: Int) -> List<Found> {

@@ -10,6 +10,7 @@ import ./palette { bold, ink }
 import ./panel
 import ./roll
 import ./sea_map
+import ./standing { Standing }
 import ./trace_page
 
 const min_columns = 80
@@ -90,14 +91,14 @@ fn details(exhibit: App, height: Size) {
   })
 }
 
-table banner_style(kind: news.Announcement) -> tui.Style {
-  :just_founded or :spreading => ink(palette.white)
-  :ended                      => ink(palette.white, palette.maroon)
-  :universal or :ghost        => ink(palette.night, palette.gold)
+table banner_style(standing: Standing) -> tui.Style {
+  :spreading           => ink(palette.white)
+  :ended               => ink(palette.white, palette.maroon)
+  :universal or :ghost => ink(palette.night, palette.gold)
 }
 
 fn banner(shown: news.Banner) {
-  ui.column(style: banner_style(shown.kind), () => {
+  ui.column(style: banner_style(shown.standing), () => {
     ui.label(shown.headline, style: tui.Style { bold: true }, align: :center)
     ui.label(shown.detail, align: :center)
   })

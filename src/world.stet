@@ -42,7 +42,7 @@ pub type World {
 pub fn World.new(seed: u64) -> World {
   claim result.number == 0 and result.travelers == 0
   claim every is_open in result.seas { is_open }
-  claim every family in result.lines { family.fate == :undecided and family.genes_lost_in is none }
+  claim every family in result.lines { family.fate == :spreading and family.genes_lost_in is none }
   claim every place in 0..population {
     every founder in 0..population {
       result.living.people[place].ancestors[founder] == (founder == place)
@@ -116,7 +116,7 @@ pub fn World.advance(edit self) {
   // An announcement is never taken back.
   claim every founder in 0..population {
     before = (old @lines)[founder]
-    if before.fate != :undecided {
+    if before.fate != :spreading {
       @lines[founder].fate == before.fate and @lines[founder].since == before.since
     }
   }

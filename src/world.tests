@@ -19,7 +19,7 @@ test "a line's numbers and dates agree with the family tree" (
   steps: [Crossing?; 32],
 ) {
   var world = World.new(seed), family_tree = List<List<Couple>>()
-  var fate: Fate = :undecided, since = 0, genes_lost_in: Int? = none
+  var fate: Fate = :spreading, since = 0, genes_lost_in: Int? = none
   for step in steps {
     if step is some(crossing) { world.toggle(crossing) }
     world.advance()
@@ -37,8 +37,8 @@ test "a line's numbers and dates agree with the family tree" (
       }
     }
 
-    if fate == :undecided and not is_descendant.has(true) { (fate, since) = (:ended, world.number) }
-    if fate == :undecided and not is_descendant.has(false) {
+    if fate == :spreading and not is_descendant.has(true) { (fate, since) = (:ended, world.number) }
+    if fate == :spreading and not is_descendant.has(false) {
       (fate, since) = (:universal, world.number)
     }
 
@@ -62,7 +62,7 @@ test "a universal ancestor comes within 30 generations, and many are ghosts by 6
   expect world.lines.any(found => found.fate == :universal)
 
   for _ in 0..30 { world.advance() }
-  expect world.lines.all(found => found.fate != :undecided)
+  expect world.lines.all(found => found.fate != :spreading)
   expect 80 <= world.lines.count(found => found.fate == :universal) <= 112
   expect 15 <= world.lines.count(found => found.is_ghost()) <= 60
 }

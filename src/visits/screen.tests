@@ -57,8 +57,8 @@ test "every part of the screen is about the chosen founder and the living genera
 
     told = news.banner(world, founder, exhibit.is_running)
     expect visit.headline() == told.headline and visit.detail() == told.detail
-    expect screen.at(columns / 2, rows.headline).style.background == match told.kind {
-      :just_founded | :spreading => palette.night
+    expect screen.at(columns / 2, rows.headline).style.background == match told.standing {
+      :spreading => palette.night
       :ended => palette.maroon
       :universal | :ghost => palette.gold
     }
@@ -71,7 +71,7 @@ test "the roll marks each founder's fate" {
   text = visit.text()
 
   // Each mark is in the legend once too.
-  expect text.count("•") - 1 == lines.count(family => family.fate == :undecided)
+  expect text.count("•") - 1 == lines.count(family => family.fate == :spreading)
   expect text.count("×") - 1 == lines.count(family => family.fate == :ended)
   expect text.count("☼") - 1 == lines.count(family => family.is_ghost())
   expect text.count("☼") + text.count("♦") - 2 == lines.count(family => family.fate == :universal)
