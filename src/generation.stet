@@ -1,6 +1,6 @@
 // Everyone who's alive at one time, and how they pair off and have the next generation.
 import random { Rng }
-import ./islands { Island, Place, Seas, Voyage, home_of, is_reachable, island_of, population }
+import ./islands { Island, Place, Seas, Voyage, home_of, could_settle, island_of, population }
 import ./person { Person, is_child_of }
 
 // Two people, by their places in their own generation.
@@ -54,14 +54,14 @@ pub fn Generation.send(edit self, boat: Voyage) {
 // Whether these are two different people, and both could have got to this island.
 pub spec fn can_meet(couple: Couple, island: Int, seas: Seas) -> Bool {
   couple.one != couple.other
-    and is_reachable(island_of(couple.one), island, seas)
-    and is_reachable(island_of(couple.other), island, seas)
+    and could_settle(island_of(couple.one), island, seas)
+    and could_settle(island_of(couple.other), island, seas)
 }
 
 // Whether these people could all have got to this island, and none is listed twice.
 spec fn are_settlers(places: [Place], island: Int, seas: Seas) -> Bool {
   every i in 0..places.size {
-    is_reachable(island_of(places[i]), island, seas) and every j in 0..i { places[j] != places[i] }
+    could_settle(island_of(places[i]), island, seas) and every j in 0..i { places[j] != places[i] }
   }
 }
 

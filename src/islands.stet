@@ -102,7 +102,7 @@ pub fn plan_voyages(edit rng: Rng) -> List<Voyage> {
 }
 
 // Whether somebody who was born on one island could be living on another.
-pub spec fn is_reachable(from: Int, to: Int, seas: Seas) -> Bool {
+pub spec fn could_settle(from: Int, to: Int, seas: Seas) -> Bool {
   to == from
     or (0 <= from < crossing_count and to == from + 1 and seas[from])
     or (0 <= to < crossing_count and to == from - 1 and seas[to])
@@ -110,7 +110,7 @@ pub spec fn is_reachable(from: Int, to: Int, seas: Seas) -> Bool {
 
 // The island where the person who was born in this place settles down.
 pub fn home_of(place: Place, voyages: [Voyage], seas: Seas) -> Island {
-  claim is_reachable(island_of(place), result, seas)
+  claim could_settle(island_of(place), result, seas)
   claim result == island_of(place) or any voyage in voyages { voyage.traveler == place }
 
   match voyages.first_where(voyage => voyage.traveler == place) {

@@ -1,6 +1,7 @@
 // What the display announces about the chosen founder, and about the others.
+import ./barrier
 import ./genome { Founder }
-import ./islands { Crossing, Seas, crossing_count, island_count, population }
+import ./islands { island_count, population }
 import ./line { Fate, is_true_fate }
 import ./names
 import ./standing { Standing }
@@ -19,7 +20,7 @@ pub fn banner(world: World, founder: Founder, is_running: Bool, has_page: Bool =
   standing = Standing.of(world, founder)
   name = names.founder_in_full(founder)
   family = world.lines[founder]
-  reached = "Reached everyone in generation {family.since}."
+  spread_date = "Reached everyone in generation {family.since}."
   question = "Will {name} become everybody's ancestor?"
   Wording { headline, facts, request } = match standing {
     :spreading if world.number == 0 and is_running => Wording {
@@ -41,14 +42,14 @@ pub fn banner(world: World, founder: Founder, is_running: Bool, has_page: Bool =
       carriers = family.tally.carriers.with_noun("person", "people")
       Wording {
         headline: "{name} is everybody's ancestor!",
-        facts: "{reached} Their genes live on in {carriers}.",
+        facts: "{spread_date} Their genes live on in {carriers}.",
       }
     }
     :ghost => {
       lost_in = family.genes_lost_in else panic("the loss is dated when the last carrier goes")
       Wording {
         headline: "{name} is everybody's ancestor, yet nobody carries their genes!",
-        facts: "{reached} Last piece lost in generation {lost_in}.",
+        facts: "{spread_date} Last piece lost in generation {lost_in}.",
       }
     }
   }
@@ -57,77 +58,12 @@ pub fn banner(world: World, founder: Founder, is_running: Bool, has_page: Bool =
   Banner { standing, headline, detail: if has_page { facts } else { "{facts} {request}".trim() } }
 }
 
-// Whether a descendant lives on an island, or could get there over open crossings.
-spec fn is_within_reach(island: Int, seas: Seas, reached: [Bool]) -> Bool {
-  0 <= island < island_count and reached.size == island_count and any home in 0..island_count {
-    reached[home] and every crossing in min(home, island)..max(home, island) { seas[crossing] }
-  }
-}
-
-// Whether a closed crossing has descendants on one shore, and the other is out of their reach.
-spec fn holds_back(crossing: Int, seas: Seas, reached: [Bool]) -> Bool {
-  0 <= crossing < crossing_count
-    and reached.size == island_count
-    and not seas[crossing]
-    and ((reached[crossing] and not is_within_reach(crossing + 1, seas, reached))
-      or (reached[crossing + 1] and not is_within_reach(crossing, seas, reached)))
-}
-
-// Whether a living family is missing from some island, and no open crossing leads to a new one.
-spec fn is_stuck(seas: Seas, reached: [Bool]) -> Bool {
-  reached.size == island_count
-    and reached.has(true)
-    and reached.has(false)
-    and every crossing in 0..crossing_count {
-      if seas[crossing] { reached[crossing] == reached[crossing + 1] }
-    }
-}
-
-// For each island, whether the family is there or could spread there, eastward or westward.
-fn reach(seas: Seas, reached: [Bool]) -> List<Bool> {
-  require reached.size == island_count
-  claim result.size == island_count
-  claim every island in 0..island_count { result[island] == is_within_reach(island, seas, reached) }
-
-  var spread = copy reached
-  for crossing in 0..crossing_count {
-    if seas[crossing] and spread[crossing] { spread[crossing + 1] = true }
-  }
-
-  for crossing in reverse 0..crossing_count {
-    if seas[crossing] and spread[crossing + 1] { spread[crossing] = true }
-  }
-
-  spread
-}
-
-// The westernmost closed crossing that holds the family back.
-fn barrier(seas: Seas, reached: [Bool]) -> Crossing? {
-  require reached.size == island_count
-  claim if result is some(crossing) { holds_back(crossing, seas, reached) }
-  claim every crossing in 0..crossing_count {
-    if holds_back(crossing, seas, reached) { result is some(blamed) and blamed <= crossing }
-  }
-
-  // A visitor is never left waiting for a family that can't spread.
-  claim if is_stuck(seas, reached) { result is not none }
-
-  can_reach = reach(seas, reached)
-  for crossing in 0..crossing_count {
-    (west, east) = (crossing, crossing + 1)
-    is_edge = (reached[west] and not can_reach[east]) or (reached[east] and not can_reach[west])
-    if is_edge and not seas[crossing] { return crossing }
-  }
-
-  none
-}
-
 // What's said of a family that's still spreading.
 fn progress(world: World, founder: Founder) -> Wording {
   following = "Following {names.founder_in_full(founder)}"
   has_lost_genes = world.lines[founder].tally.carriers == 0
-  reached = whereabouts.homes(world.living.people, founder)
-  if barrier(world.seas, reached) is some(crossing) {
+  homes = whereabouts.homes(world.living.people, founder)
+  if barrier.find(world.seas, homes) is some(crossing) {
     // The second line has no room for the genes.
     return Wording {
       headline: if has_lost_genes { "{following}, whose genes are gone" } else { following },
@@ -136,7 +72,7 @@ fn progress(world: World, founder: Founder) -> Wording {
     }
   }
 
-  count = reached.count(is_there => is_there)
+  count = homes.count(is_there => is_there)
   extent = if count == island_count { "every island" } else { count.with_noun("island", "islands") }
   genes = if has_lost_genes { ", but its founder's genes are gone" } else { "" }
   Wording {

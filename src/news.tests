@@ -1,3 +1,5 @@
+import ./islands { Crossing, Seas }
+
 fn after(generations: Int, closed: [Crossing] = []) -> World {
   var world = World.new(1)
   for crossing in closed { world.toggle(crossing) }
@@ -93,13 +95,6 @@ test "a banner that blames a closed sea says whether the founder's genes are gon
   }
 
   expect answers.size == 2
-}
-
-test "a closed sea is no barrier to a family that's already past it, or not yet at it" {
-  seas: Seas = [true, false, true, true]
-  expect barrier(seas, [false, true, true, false, false]) is none
-  expect barrier(seas, [true, false, false, false, false]) is none
-  expect barrier(seas, [false, false, true, true, false]) == 1
 }
 
 // What somebody who looked at each living person would find of one founder's family.

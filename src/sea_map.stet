@@ -3,7 +3,7 @@ import extra/tui { Color, Frame }
 import ./app { App }
 import ./genome { Founder }
 import ./islands {
-  Crossing, Island, Place, Voyage, crossing_count, is_reachable, island_count, island_of,
+  Crossing, Island, Place, Voyage, crossing_count, could_settle, island_count, island_of,
   island_size,
 }
 import ./names
@@ -106,7 +106,7 @@ fn Layout.figure(self, exhibit: App, place: Place) -> Figure {
   claim if result.voyage is some(voyage) {
     exhibit.world.living.voyages.has(voyage)
       and voyage.traveler == place
-      and is_reachable(island_of(place), voyage.to, exhibit.world.seas)
+      and could_settle(island_of(place), voyage.to, exhibit.world.seas)
   }
 
   // The sailor whom a visitor sent is in that boat, however young the generation is.
