@@ -3,6 +3,7 @@ import extra/term_ui as ui
 import extra/tui { Run }
 import ./about
 import ./app { App }
+import ./banner { Banner }
 import ./chart
 import ./controls
 import ./news
@@ -64,7 +65,8 @@ fn screen(exhibit: App, rows: Size, can_quit: Bool) {
 
 fn founders(exhibit: App, panel_rows: Size) {
   ui.canvas(height: :fixed(roll.rows + 1), (edit frame) => roll.draw(edit frame, exhibit))
-  banner(news.banner(exhibit.world, exhibit.chosen, exhibit.is_running, exhibit.page is not none))
+  has_page = exhibit.page is not none
+  show_banner(Banner.of(exhibit.world, exhibit.chosen, exhibit.is_running, has_page))
   ui.label("")
   details(exhibit, panel_rows)
   ui.label(news.bulletin(exhibit.world), style: ink(palette.sky), align: :center)
@@ -97,7 +99,7 @@ table banner_style(standing: Standing) -> tui.Style {
   :universal or :ghost => ink(palette.night, palette.gold)
 }
 
-fn banner(shown: news.Banner) {
+fn show_banner(shown: Banner) {
   ui.column(style: banner_style(shown.standing), () => {
     ui.label(shown.headline, style: tui.Style { bold: true }, align: :center)
     ui.label(shown.detail, align: :center)

@@ -1,5 +1,5 @@
 // The page that ? opens, and the screen around it.
-import ../news
+import ../banner { Banner }
 import ../palette
 import ./instructions { follow_instructions, tall }
 import ./tour { take_tour }
@@ -66,7 +66,7 @@ test "a banner that shows below the explanation doesn't offer b, which would onl
 test "below the explanation, every kind of banner keeps its facts and asks for nothing in vain" {
   var tourist = Visit.new(size: tall, keys: " ")
   take_tour(edit tourist, (edit visit, _) => {
-    told = news.banner(visit.exhibit.world, visit.exhibit.chosen, is_running: true)
+    told = Banner.of(visit.exhibit.world, visit.exhibit.chosen, is_running: true, has_page: false)
     var reading = visit.after("?")
     expect reading.says(told.headline) and reading.says(told.detail.cut('.').0)
     follow_instructions(edit reading)

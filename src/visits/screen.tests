@@ -1,6 +1,7 @@
 // How the parts of the screen are put together, and their colors.
 import colors { ColorSupport }
 import extra/tui { Frame }
+import ../banner { Banner }
 import ../cells { Cells, is_legible }
 import ../chart
 import ../news
@@ -55,7 +56,7 @@ test "every part of the screen is about the chosen founder and the living genera
 
     expect visit.row(rows.news) == news.bulletin(world)
 
-    told = news.banner(world, founder, exhibit.is_running)
+    told = Banner.of(world, founder, exhibit.is_running, has_page: false)
     expect visit.headline() == told.headline and visit.detail() == told.detail
     expect screen.at(columns / 2, rows.headline).style.background == match told.standing {
       :spreading => palette.night
