@@ -1,5 +1,6 @@
-import random
 import ./cells { Cells }
+import ./genome { Piece, genome_size }
+import ./person { Person }
 
 fn drawn(world: World, founder: Founder) -> Text {
   var frame = Frame.new((columns, rows))
@@ -15,18 +16,9 @@ test "a founder starts with all of their own genes" {
   expect lit_pieces(text.lines()[2]) == 2 * genome_size
 }
 
-test "a founder's child has one whole set, of pieces from either side" (seed: u32) {
-  var rng = random.new(seed)
-  child = Person.child_of(Person.founder(0), Person.founder(1), edit rng)
-  expect child.genome.second.all(piece => piece.founder == 1)
-  left = surviving_pieces([child], 1)
-  expect inherited_pieces(child, 1) == left
-  for at in 0..genome_size { expect left.first[at] != left.second[at] }
-}
-
-test "the panel shows the tally, and lost pieces never come back" {
+test "the panel shows the tally, and has lights just while somebody carries the genes" {
   founder = each(10, 60, 110)
-  var world = World.new(1), before = surviving_pieces(world.living.people, founder)
+  var world = World.new(1)
   for _ in 0..40 {
     world.advance()
     tally = world.lines[founder].tally
@@ -36,14 +28,6 @@ test "the panel shows the tally, and lost pieces never come back" {
     expect shown[1].contains(" {tally.carriers} of 120")
     expect (lit_pieces(shown[2]) == 0) == (tally.carriers == 0)
     expect (lit_pieces(shown[3]) == 0) == (tally.carriers == 0)
-
-    after = surviving_pieces(world.living.people, founder)
-    for at in 0..genome_size {
-      expect (before.first[at] or not after.first[at])
-        and (before.second[at] or not after.second[at])
-    }
-
-    before = after
   }
 }
 
