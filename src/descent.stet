@@ -1,6 +1,6 @@
 // Finds the line of descent to show from a founder to a living person.
 import ./generation { Generation, follows }
-import ./genome { Founder, Strand }
+import ./genome { Founder, is_in_strand }
 import ./islands { Island, Place, all_open, island_of, population }
 import ./pedigree { Pedigree }
 
@@ -39,10 +39,6 @@ fn score_through(parent: Place, child: Place, scores: Scores) -> Score {
   }
 }
 
-fn has_piece_of(strand: Strand, founder: Founder) -> Bool {
-  strand.any(piece => piece.founder == founder)
-}
-
 // Whether this is a parent of the child in that place, and gave them some of the founder's pieces.
 spec fn gave_pieces(parent: Place, young: Generation, place: Place, founder: Founder) -> Bool {
   (couple, genome) = (young.parents[place], young.people[place].genome)
@@ -79,7 +75,7 @@ fn best_parent(
 
   (couple, child) = (young.parents[place], young.people[place])
   (can_be_one, can_be_other) = if child.carries(founder) {
-    (has_piece_of(child.genome.first, founder), has_piece_of(child.genome.second, founder))
+    (is_in_strand(founder, child.genome.first), is_in_strand(founder, child.genome.second))
   } else {
     (
       elders.people[couple.one].descends_from(founder),

@@ -64,10 +64,15 @@ pub fn Genome.shuffled(self, edit rng: Rng) -> Strand {
   strand
 }
 
+// Whether one set of chromosomes has any of the founder's pieces.
+pub fn is_in_strand(founder: Founder, strand: Strand) -> Bool {
+  strand.any(piece => piece.founder == founder)
+}
+
 pub fn Genome.has_piece_of(self, founder: Founder) -> Bool {
   claim result == any at in 0..genome_size {
     @first[at].founder == founder or @second[at].founder == founder
   }
 
-  @first.any(piece => piece.founder == founder) or @second.any(piece => piece.founder == founder)
+  is_in_strand(founder, @first) or is_in_strand(founder, @second)
 }
