@@ -1,7 +1,8 @@
 // The page that explains the exhibit.
 import extra/term_ui as ui
 import ./islands { island_count, population }
-import ./palette { Kinship, ink }
+import ./kinship { Kinship }
+import ./palette { ink }
 
 pub fn show() {
   ui.overlay(:center, width: :fixed(74), () => {

@@ -3,8 +3,9 @@ import extra/tui { Frame, Run }
 import ./descent { Member }
 import ./genome { Founder }
 import ./islands { island_count, island_of }
+import ./kinship { Kinship }
 import ./names
-import ./palette { Kinship, bold, ink }
+import ./palette { bold, ink }
 import ./route { Route, Stop }
 
 // The founder's column, which leaves room for the longest names of an island and of a founder.

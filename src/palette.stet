@@ -1,4 +1,4 @@
-// The colors and marks. Each kind of person has a shape too, for those who can't tell the colors.
+// The colors, and the styles that are made from them.
 import extra/tui { Color, Style }
 
 pub const night: Color = :numbered(233)
@@ -15,14 +15,6 @@ pub const sky: Color = :numbered(117)
 pub const deep_water: Color = :numbered(17)
 pub const shallows: Color = :numbered(25)
 pub const grass: Color = :numbered(22)
-
-// How a living person is related to the chosen founder.
-// With 16 colors, a dull green becomes the green of the grass, so the unrelated are gray.
-pub table Kinship | mark: Str | color: Color {
-  unrelated       | "○"       | :numbered(145)
-  descendant      | "●"       | gold
-  carrier         | "◆"       | pink
-}
 
 pub fn ink(color: Color, background: Color = night) -> Style { Style { color, background } }
 

@@ -3,7 +3,8 @@ import extra/tui { Frame, Style }
 import ./genes { GeneRows, Lights }
 import ./genome { Founder, chromosomes }
 import ./islands { population }
-import ./palette { Kinship, ink }
+import ./kinship { Kinship }
+import ./palette { ink }
 import ./world { World }
 
 pub const rows = 5

@@ -1,14 +1,13 @@
 // Draws the islands, the people on them and the crossings between them.
 import extra/tui { Color, Frame }
 import ./app { App }
-import ./genome { Founder }
 import ./islands {
   Crossing, Island, Place, Voyage, crossing_count, could_settle, island_count, island_of,
   island_size,
 }
+import ./kinship { Kinship }
 import ./names
-import ./palette { Kinship, bold, ink }
-import ./person { Person }
+import ./palette { bold, ink }
 
 // The column of an island's middle, on a screen this wide.
 pub fn middle_column(island: Island, columns: Int) -> Int {
@@ -76,14 +75,6 @@ fn Layout.terrain(self, column: Int, half_row: Int) -> Color {
   }
 }
 
-pub fn kinship(someone: Person, founder: Founder) -> Kinship {
-  claim (result == :carrier) == someone.genome.has_piece_of(founder)
-  claim (result != :unrelated) == someone.ancestors[founder]
-
-  if someone.carries(founder) { return :carrier }
-  if someone.descends_from(founder) { :descendant } else { :unrelated }
-}
-
 // How one person is shown: standing in a cell, or in a boat that starts at it.
 data Figure { cell: (Int, Int), kin: Kinship, voyage: Voyage? }
 
@@ -121,7 +112,7 @@ fn Layout.figure(self, exhibit: App, place: Place) -> Figure {
 
   voyage = voyage_under_way(exhibit, place)
   cell = if voyage is some(sailing) { @boat_cell(sailing, exhibit.age) } else { @cell_of(place) }
-  Figure { cell, kin: kinship(exhibit.world.living.people[place], exhibit.chosen), voyage }
+  Figure { cell, kin: Kinship.of(exhibit.world.living.people[place], exhibit.chosen), voyage }
 }
 
 pub fn draw(edit frame: Frame, exhibit: App) {

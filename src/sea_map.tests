@@ -1,4 +1,6 @@
 import ./cells { Cells, Found }
+import ./genome { Founder }
+import ./person { Person }
 
 // The smallest map, one whose width doesn't divide evenly, and one with people spaced apart.
 const sizes = [(80, 9), (103, 14), (150, 24)]

@@ -3,12 +3,12 @@ import extra/term_ui as ui
 import ./descent { Member }
 import ./genome { Founder }
 import ./islands { Place, population }
+import ./kinship { Kinship }
 import ./lanes
 import ./names
 import ./palette { bold, ink }
 import ./pedigree { last_traceable }
 import ./person { Person }
-import ./sea_map
 import ./world { World }
 
 pub fn show(world: World, founder: Founder, place: Place) {
@@ -61,7 +61,7 @@ fn Ancestry.of(someone: Person) -> Ancestry {
 
 // The headline follows the person's mark, which is in brackets as it is on the map.
 fn heading(someone: Person, founder: Founder, headline: Str) {
-  kin = sea_map.kinship(someone, founder)
+  kin = Kinship.of(someone, founder)
   Ancestry { founders, carried } = Ancestry.of(someone)
   ui.column(style: ink(palette.white, palette.slate), () => {
     ui.row(() => {

@@ -1,5 +1,6 @@
 // The page that ? opens, and the screen around it.
 import ../banner { Banner }
+import ../kinship { Kinship }
 import ../palette
 import ./instructions { follow_instructions, tall }
 import ./tour { take_tour }
@@ -36,7 +37,7 @@ test "the explanation gives each mark its meaning and its color" {
     visit.cells().with_marks("◆●○").filter(found => { found.style.background == palette.slate })
 
   expect legend.map(found => (found.mark, found.style.color))
-    == [('◆', palette.pink), ('●', palette.gold), ('○', palette.Kinship.unrelated.color)]
+    == [('◆', palette.pink), ('●', palette.gold), ('○', Kinship.unrelated.color)]
 }
 
 test "below the explanation, the founders' banner asks for neither Space nor the arrows" {
