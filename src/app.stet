@@ -19,7 +19,7 @@ const play_on_after = 1m
 // With no key pressed for this long, it clears up after the last visitor and starts over.
 const start_over_after = 3m
 
-// When it plays by itself, the end of a line stays on the screen for this many generations.
+// When it plays by itself, the end of a family stays on the screen for this many generations.
 const generations_of_mourning = 3
 
 // What a visitor can open. A trace has the place of the living person who's highlighted.
@@ -154,16 +154,16 @@ pub fn App.on_tick(edit self) {
   if @age + 1 == ticks_per_generation { @next_generation() } else { @age += 1 }
 }
 
-// Starts a world that's waiting to begin, and moves on from a founder whose line has ended.
+// Starts a world that's waiting to begin, and moves on from a founder whose family has ended.
 fn App.play_unattended(edit self) {
   if @world.number == 0 and @age == 0 { @is_running = true }
 
-  family = @world.lines[@chosen]
+  family = @world.families[@chosen]
   if @is_running
       and family.fate == :ended
       and @world.number - family.since >= generations_of_mourning {
     founders = List.filled_by(population, founder => founder)
-    ancestors = founders.filter(founder => @world.lines[founder].fate != :ended)
+    ancestors = founders.filter(founder => @world.families[founder].fate != :ended)
     @chosen = @rng.choice(ancestors) else panic("the living descend from somebody")
   }
 }

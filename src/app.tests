@@ -28,16 +28,16 @@ test "a pause lasts for a minute, and then it plays on from where it stood" {
   expect exhibit.world.number == number and exhibit.age == age + 1
 }
 
-test "it leaves an ended line only once the visitor has gone" {
+test "it leaves an ended family only once the visitor has gone" {
   var exhibit = App.new(1)
   exhibit.next_generation()
-  childless = exhibit.world.lines.find_where(family => family.fate == :ended) else panic("none")
+  childless = exhibit.world.families.find_where(family => family.fate == :ended) else panic("none")
   exhibit.chosen = childless
   exhibit.toggle_running()
   exhibit.wait(29s)
   expect exhibit.chosen == childless
   exhibit.wait(1s)
-  expect exhibit.world.lines[exhibit.chosen].fate != :ended
+  expect exhibit.world.families[exhibit.chosen].fate != :ended
 }
 
 test "a seed gives the same history each time" (seed: u64) {
@@ -50,10 +50,10 @@ test "a seed gives the same history each time" (seed: u64) {
   expect one.chosen == other.chosen and one.world.living.parents == other.world.living.parents
 }
 
-test "unattended, it shows the end of a line for three generations" {
+test "unattended, it shows the end of a family for three generations" {
   var exhibit = App.new(1), future = copy exhibit.world
   future.advance()
-  childless = future.lines.find_where(family => family.fate == :ended) else panic("none")
+  childless = future.families.find_where(family => family.fate == :ended) else panic("none")
   exhibit.chosen = childless
   while exhibit.world.number < 4 {
     expect exhibit.chosen == childless
@@ -61,14 +61,14 @@ test "unattended, it shows the end of a line for three generations" {
   }
 
   exhibit.on_tick()
-  expect exhibit.world.lines[exhibit.chosen].fate != :ended
+  expect exhibit.world.families[exhibit.chosen].fate != :ended
 }
 
-test "unattended, it stays with a founder whose line goes on" {
+test "unattended, it stays with a founder whose family goes on" {
   var exhibit = App.new(1)
   founder = exhibit.chosen
   exhibit.wait(179s)
-  expect exhibit.chosen == founder and exhibit.world.lines[founder].fate == :universal
+  expect exhibit.chosen == founder and exhibit.world.families[founder].fate == :universal
 }
 
 test "it starts over even if the last visitor left the explanation open" {
@@ -83,11 +83,11 @@ test "it starts over even if the last visitor left the explanation open" {
   expect exhibit.world.number == 0 and exhibit.page is none
 }
 
-test "when it plays on, it keeps the history and the seas, and leaves a line that has ended" {
+test "when it plays on, it keeps the history and the seas, and leaves a family that has ended" {
   var exhibit = App.new(1)
   exhibit.toggle_crossing(2)
   for _ in 0..4 { exhibit.next_generation() }
-  ended = exhibit.world.lines.find_where(family => family.fate == :ended and family.since == 1)
+  ended = exhibit.world.families.find_where(family => family.fate == :ended and family.since == 1)
     else panic("none")
   exhibit.chosen = ended
   if each(false, true) { exhibit.open_explanation() }
@@ -97,7 +97,7 @@ test "when it plays on, it keeps the history and the seas, and leaves a line tha
   exhibit.wait(1m - tick)
   expect exhibit.chosen == ended
   exhibit.wait(2500ms)
-  expect exhibit.world.lines[exhibit.chosen].fate != :ended
+  expect exhibit.world.families[exhibit.chosen].fate != :ended
   expect exhibit.world.number == 5 and exhibit.world.seas == [true, true, false, true]
   expect exhibit.world.living.parents == expected.living.parents
 }

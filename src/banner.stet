@@ -17,7 +17,7 @@ pub fn Banner.of(world: World, founder: Founder, is_running: Bool, has_page: Boo
 
   standing = Standing.of(world, founder)
   name = names.founder_in_full(founder)
-  family = world.lines[founder]
+  family = world.families[founder]
   spread_date = "Reached everyone in generation {family.since}."
   question = "Will {name} become everybody's ancestor?"
   Wording { headline, facts, request } = match standing {
@@ -59,7 +59,7 @@ pub fn Banner.of(world: World, founder: Founder, is_running: Bool, has_page: Boo
 // What's said of a family that's still spreading.
 fn progress(world: World, founder: Founder) -> Wording {
   following = "Following {names.founder_in_full(founder)}"
-  has_lost_genes = world.lines[founder].tally.carriers == 0
+  has_lost_genes = world.families[founder].tally.carriers == 0
   homes = whereabouts.homes(world.living.people, founder)
   if barrier.find(world.seas, homes) is some(crossing) {
     // The second line has no room for the genes.

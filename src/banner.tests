@@ -33,8 +33,8 @@ test "the words of every banner are true of the people alive, and fit the screen
 
 test "a ghost's banner dates both its spread and the loss of its genes" {
   world = after(60)
-  founder = world.lines.find_where(family => family.is_ghost()) else panic("there's no ghost")
-  history = world.lines[founder].history
+  founder = world.families.find_where(family => family.is_ghost()) else panic("there's no ghost")
+  history = world.families[founder].history
   reached = history.find_where(tally => tally.descendants == population) else panic("never")
   lost = history.find_where(tally => tally.carriers == 0) else panic("never")
   expect Banner.of(world, founder, is_running: true, has_page: false).detail
@@ -44,7 +44,7 @@ test "a ghost's banner dates both its spread and the loss of its genes" {
 test "the banner names the closed sea that holds a family back" {
   world = after(30, closed: [1])
   for founder in 0..population {
-    if world.lines[founder].fate != :ended {
+    if world.families[founder].fate != :ended {
       expect Banner.of(world, founder, is_running: true, has_page: false).detail
         .ends_with("Press 2 to open it.")
     }
@@ -55,7 +55,7 @@ test "a banner that blames a closed sea says whether the founder's genes are gon
   world = after(30, closed: [1])
   var answers = Set<Bool>()
   for founder in 0..population {
-    if world.lines[founder].fate == :ended { continue }
+    if world.families[founder].fate == :ended { continue }
     are_gone = not world.living.people.any(someone => someone.carries(founder))
     answers.add(are_gone)
     genes = if are_gone { ", whose genes are gone" } else { "" }

@@ -12,7 +12,7 @@ expect choose(family_on([0]), 0, all_open) == Voyage { traveler: 0, to: 1 }
 expect choose(family_on([3]), 0, all_open) == Voyage { traveler: 72, to: 2 }
 expect choose(family_on([0, 1, 3]), 0, all_open) == Voyage { traveler: 24, to: 2 }
 
-test "nobody is sent from a line that has ended, or a family that's on every island" {
+test "nobody is sent from a family that has ended, or one that's on every island" {
   expect choose(family_on([]), 0, all_open) is none
   expect choose(family_on([0, 1, 2, 3, 4]), 0, all_open) is none
 }

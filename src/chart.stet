@@ -1,7 +1,7 @@
 // A chart of a founder's descendants over the generations, with the carriers in front of them.
 import extra/tui { Color, Frame, Style }
 import ./islands { population }
-import ./line { Tally }
+import ./family { Tally }
 import ./palette { ink }
 
 // The chart starts with room for this many generations, and squeezes in more as they come.

@@ -1,5 +1,5 @@
 import ./cells { Cells }
-import ./line
+import ./family
 
 fn drawn(history: [Tally], number: Size) -> List<Text> {
   var frame = Frame.new((31, 3))
@@ -52,17 +52,17 @@ fn smallest(history: [Tally]) -> Text {
   frame.text()
 }
 
-test "a line that reaches everyone in generation 19 reaches the top then" {
+test "a family that reaches everyone in generation 19 reaches the top then" {
   var history = List.filled(19, Tally { descendants: 60, carriers: 0 })
   history.push(Tally { descendants: 120, carriers: 0 })
   expect smallest(history).lines()[0].contains("█")
 }
 
-test "a line that misses three people doesn't reach the top" {
+test "a family that misses three people doesn't reach the top" {
   expect not smallest([Tally { descendants: 117, carriers: 0 }]).lines()[0].contains("█")
 }
 
-type Number = Int where 0 <= it < line.max_history
+type Number = Int where 0 <= it < family.max_history
 
 test "the living generation is drawn, and nothing after it, whatever the width" (number: Number) {
   columns = each(25, 26, 30, 31, 45, 100, 101, 185)

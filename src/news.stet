@@ -1,7 +1,7 @@
 // The line of news, which is about all of the founders.
 import ./genome { Founder }
 import ./islands { population }
-import ./line { Fate, is_true_fate }
+import ./family { Fate, is_true_fate }
 import ./names
 import ./world { World }
 
@@ -10,7 +10,7 @@ spec fn has_fate(world: World, founder: Int, fate: Fate) -> Bool {
 }
 
 spec fn is_news(world: World, founder: Int, fate: Fate) -> Bool {
-  has_fate(world, founder, fate) and world.lines[founder].since == world.number
+  has_fate(world, founder, fate) and world.families[founder].since == world.number
 }
 
 // The founders who met this fate in the living generation.
@@ -21,7 +21,7 @@ fn newly_decided(world: World, fate: Fate) -> List<Founder> {
   for founder in 0..population {
     invariant founders == range_list(0, founder).filter(who => is_news(world, who, fate))
 
-    family = world.lines[founder]
+    family = world.families[founder]
     if family.fate == fate and family.since == world.number { founders.push(founder) }
   }
 
@@ -49,8 +49,8 @@ fn Totals.of(world: World) -> Totals {
   claim result.ended == range_list(0, population).count(who => has_fate(world, who, :ended))
 
   Totals {
-    universal: world.lines.count(family => family.fate == :universal),
-    ended: world.lines.count(family => family.fate == :ended),
+    universal: world.families.count(family => family.fate == :universal),
+    ended: world.families.count(family => family.fate == :ended),
   }
 }
 

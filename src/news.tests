@@ -1,7 +1,7 @@
-test "the bulletin tells of a line in the generation that it ends or reaches everyone" {
+test "the bulletin tells of a family in the generation that it ends or reaches everyone" {
   var world = World.new(u64(each(1..4)))
   for _ in 0..45 {
-    before = copy world.lines
+    before = copy world.families
     world.advance()
     text = bulletin(world)
     for (fate, label) in [
@@ -9,7 +9,7 @@ test "the bulletin tells of a line in the generation that it ends or reaches eve
       (Fate.ended, "Line ended: "),
     ] {
       founders = List.filled_by(population, founder => founder).filter(founder => {
-        world.lines[founder].fate == fate and before[founder].fate != fate
+        world.families[founder].fate == fate and before[founder].fate != fate
       })
 
       expect text.contains(label) == not founders.is_empty()
@@ -31,9 +31,9 @@ test "the bulletin says when everyone has the same ancestors" {
     == "Everyone now has the very same ancestors: {shared} of the 120 founders."
 }
 
-// Lines end early and reach everyone late, so none of the first 4,000 seeds has both at once.
+// Families end early and reach everyone late, so none of the first 4,000 seeds has both at once.
 // Nor does a history give one name alone, since the two founders in a couple share their fate.
-test "when lines end and reach everyone in one generation, the bulletin tells of both" {
+test "when families end and reach everyone in one generation, the bulletin tells of both" {
   expect latest([112, 113, 114], [0])
     == "Now everybody's ancestor: Quileth +2 more · Line ended: Ada"
 }

@@ -15,7 +15,7 @@ const bar_width = 24
 
 pub fn draw(edit frame: Frame, world: World, founder: Founder) {
   step = frame.rows / rows
-  tally = world.lines[founder].tally
+  tally = world.families[founder].tally
   draw_bar(edit frame, 0, "Descendants", :descendant, tally.descendants)
   draw_bar(edit frame, step, "Carry genes", :carrier, tally.carriers)
 

@@ -21,7 +21,7 @@ test "the panel shows the tally, and has lights just while somebody carries the 
   var world = World.new(1)
   for _ in 0..40 {
     world.advance()
-    tally = world.lines[founder].tally
+    tally = world.families[founder].tally
     text = drawn(world, founder)
     shown = text.lines()
     expect shown[0].contains(" {tally.descendants} of 120")
@@ -80,7 +80,7 @@ test "the chromosomes shown are those left among the living, and those of who ha
 test "each bar has its own title and color, and a cell for every five people" {
   var world = World.new(1)
   for _ in 0..30 {
-    tally = world.lines[60].tally
+    tally = world.families[60].tally
     var frame = Frame.new((columns, rows))
     draw(edit frame, world, 60)
     for (row, title, count, color) in [

@@ -1,4 +1,4 @@
-// The roll of founders: a mark for each under their island, which shows how their line stands.
+// The roll of founders: a mark for each under their island, which shows how their family stands.
 import extra/tui { Frame }
 import ./app { App }
 import ./direction { Direction }

@@ -18,7 +18,7 @@ fn look_for(world: World, founder: Founder) -> (Char, Color) {
   ('☼', palette.gold)
 }
 
-test "each founder has their own line's mark, under their own island" {
+test "each founder has their own family's mark, under their own island" {
   columns = each(80, 103, 130, 255)
   var exhibit = App.new(1), marks = Set<Char>()
   for _ in 0..30 {

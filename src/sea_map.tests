@@ -9,7 +9,8 @@ fn boats(exhibit: App) -> Int { Cells.of_map(exhibit).with_marks("«»").size }
 
 // Follows a founder who has the most descendants, so that the map has all kinds of people.
 fn App.choose_largest_family(edit self) {
-  @chosen = @world.lines.find_max_by(family => family.tally.descendants) else panic("no founders")
+  @chosen =
+    @world.families.find_max_by(family => family.tally.descendants) else panic("no founders")
 }
 
 test "every place is on dry land, in a cell of its own" (extra_columns: u8, extra_rows: u8) {
@@ -30,7 +31,7 @@ test "the marks on land and at sea add up to the founder's tally" {
   var exhibit = App.new(u64(each(1..4)))
   exhibit.toggle_running()
   for _ in 0..30 * app.ticks_per_generation {
-    tally = exhibit.world.lines[exhibit.chosen].tally
+    tally = exhibit.world.families[exhibit.chosen].tally
     map = Cells.of_map(exhibit)
     expect map.with_marks("◆").size == tally.carriers
     expect map.with_marks("●").size == tally.descendants - tally.carriers

@@ -20,7 +20,7 @@ pub fn Standing.of(world: World, founder: Founder) -> Standing {
     someone.ancestors[founder] and not someone.genome.has_piece_of(founder)
   })
 
-  family = world.lines[founder]
+  family = world.families[founder]
   match family.fate {
     :spreading => :spreading
     :ended => :ended

@@ -83,7 +83,7 @@ fn title(exhibit: App) {
 }
 
 fn details(exhibit: App, height: Size) {
-  history = exhibit.world.lines[exhibit.chosen].history
+  history = exhibit.world.families[exhibit.chosen].history
   ui.row(height: :fixed(height), padding: (1, 0), () => {
     ui.canvas(
       width: :fixed(panel.columns),

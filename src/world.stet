@@ -1,10 +1,10 @@
-// The islands as time passes: who's alive, which seas are open, and how each founder's line stands.
+// The islands as time passes: who's alive, which seas are open, and how each family stands.
 import random { Rng }
 import ./boat
 import ./generation { Generation, follows }
 import ./genome { Founder }
 import ./islands { Crossing, Seas, Voyage, crossing_count, population }
-import ./line { Line, is_true_fate, is_true_tally }
+import ./family { Family, is_true_fate, is_true_tally }
 import ./pedigree { Pedigree }
 
 pub type World {
@@ -14,23 +14,24 @@ pub type World {
   // Every generation so far. It's dropped once the history is too long to trace.
   pub readonly pedigree: Pedigree?,
   pub readonly seas: Seas,
-  // A line for each founder. All are kept, so a visitor can choose another founder at any time.
-  pub readonly lines: List<Line>,
+  // A family for each founder. All are kept, so a visitor can choose another founder at any time.
+  pub readonly families: List<Family>,
   // How many people have ever moved to another island.
   pub readonly travelers: Size,
   rng: Rng,
 }
-  claim @lines.size == population
-  // A line is universal just when everyone alive descends from it, and ended just when nobody does.
+  claim @families.size == population
+  // A family is universal just when everyone alive descends from it, and ended just when nobody
+  // does.
   claim every founder in 0..population {
-    is_true_fate(@lines[founder].fate, founder, @living.people)
+    is_true_fate(@families[founder].fate, founder, @living.people)
   }
-  // The counts that are kept for each line are never stale.
+  // The counts that are kept for each family are never stale.
   claim every founder in 0..population {
-    is_true_tally(@lines[founder].tally, founder, @living.people)
+    is_true_tally(@families[founder].tally, founder, @living.people)
   }
   // A founder's genes are dated as lost just when nobody carries them, so they never come back.
-  claim every family in @lines {
+  claim every family in @families {
     (family.genes_lost_in is none) == (family.tally.carriers > 0)
   }
   // The pedigree is kept for just 200 generations, and ends with the people who are alive.
@@ -42,7 +43,10 @@ pub type World {
 pub fn World.new(seed: u64) -> World {
   claim result.number == 0 and result.travelers == 0
   claim every is_open in result.seas { is_open }
-  claim every family in result.lines { family.fate == :spreading and family.genes_lost_in is none }
+  claim every family in result.families {
+    family.fate == :spreading and family.genes_lost_in is none
+  }
+
   claim every place in 0..population {
     every founder in 0..population {
       result.living.people[place].ancestors[founder] == (founder == place)
@@ -51,14 +55,14 @@ pub fn World.new(seed: u64) -> World {
 
   var rng = random.new(seed)
   living = Frozen.of(Generation.founders(edit rng))
-  var lines = List.filled(population, Line.new())
-  for founder in 0..population { lines[founder].record(founder, living.people, 0) }
+  var families = List.filled(population, Family.new())
+  for founder in 0..population { families[founder].record(founder, living.people, 0) }
   World {
     number: 0,
     living,
     pedigree: Pedigree.new(living),
     seas: islands.all_open,
-    lines,
+    families,
     travelers: 0,
     rng,
   }
@@ -115,15 +119,15 @@ pub fn World.advance(edit self) {
 
   // An announcement is never taken back.
   claim every founder in 0..population {
-    before = (old @lines)[founder]
+    before = (old @families)[founder]
     if before.fate != :spreading {
-      @lines[founder].fate == before.fate and @lines[founder].since == before.since
+      @families[founder].fate == before.fate and @families[founder].since == before.since
     }
   }
 
-  // What happens to a line is dated in the generation that it happens, and keeps that date.
+  // What happens to a family is dated in the generation that it happens, and keeps that date.
   claim every founder in 0..population {
-    (before, after) = ((old @lines)[founder], @lines[founder])
+    (before, after) = ((old @families)[founder], @families[founder])
     (if after.fate != before.fate { after.since == @number })
       and if after.genes_lost_in != before.genes_lost_in {
         before.genes_lost_in is none and after.genes_lost_in == some(@number)
@@ -135,10 +139,10 @@ pub fn World.advance(edit self) {
   if @pedigree.take() is some(kept) { @pedigree = kept.extended(@living) }
   @number += 1
   prove every founder in 0..population {
-    if @lines[founder].tally.carriers == 0 {
+    if @families[founder].tally.carriers == 0 {
       @living.people.count(someone => someone.genome.has_piece_of(founder)) == 0
     }
   }
 
-  for founder in 0..population { @lines[founder].record(founder, @living.people, @number) }
+  for founder in 0..population { @families[founder].record(founder, @living.people, @number) }
 }

@@ -1,5 +1,5 @@
 import ./generation { Couple }
-import ./line { Fate, Tally }
+import ./family { Fate, Tally }
 
 // A plain model of descent, which knows only who each person's parents were. `family_tree` has the
 // parents of each generation in turn. It returns whether the person in each place is a descendant.
@@ -13,7 +13,7 @@ fn descendants_by_family_tree(founder: Int, family_tree: [List<Couple>]) -> List
 }
 
 // In each step a crossing may be opened or closed, and then a generation passes.
-test "a line's numbers and dates agree with the family tree" (
+test "a family's numbers and dates agree with the family tree" (
   seed: u64,
   founder: islands.Place,
   steps: [Crossing?; 32],
@@ -43,7 +43,7 @@ test "a line's numbers and dates agree with the family tree" (
     }
 
     if carriers == 0 and genes_lost_in is none { genes_lost_in = world.number }
-    found = world.lines[founder]
+    found = world.families[founder]
     expect found.tally == Tally { descendants: is_descendant.count(is_one => is_one), carriers }
     expect found.fate == fate and found.since == since and found.genes_lost_in == genes_lost_in
   }
@@ -53,26 +53,26 @@ test "with every sea closed, nobody travels or becomes everybody's ancestor" {
   var world = World.new(1)
   for crossing in 0..islands.crossing_count { world.toggle(crossing) }
   for _ in 0..100 { world.advance() }
-  expect world.travelers == 0 and world.lines.all(found => found.fate != :universal)
+  expect world.travelers == 0 and world.families.all(found => found.fate != :universal)
 }
 
 test "a universal ancestor comes within 30 generations, and many are ghosts by 60" {
   var world = World.new(u64(each(0..10)))
   for _ in 0..30 { world.advance() }
-  expect world.lines.any(found => found.fate == :universal)
+  expect world.families.any(found => found.fate == :universal)
 
   for _ in 0..30 { world.advance() }
-  expect world.lines.all(found => found.fate != :spreading)
-  expect 80 <= world.lines.count(found => found.fate == :universal) <= 112
-  expect 15 <= world.lines.count(found => found.is_ghost()) <= 60
+  expect world.families.all(found => found.fate != :spreading)
+  expect 80 <= world.families.count(found => found.fate == :universal) <= 112
+  expect 15 <= world.families.count(found => found.is_ghost()) <= 60
 }
 
-test "a line remembers only its latest tallies" {
-  var world = World.new(1), tallies: List<Tally> = [world.lines[60].tally]
-  for _ in 0..line.max_history + 10 {
+test "a family remembers only its latest tallies" {
+  var world = World.new(1), tallies: List<Tally> = [world.families[60].tally]
+  for _ in 0..family.max_history + 10 {
     world.advance()
-    tallies.push(world.lines[60].tally)
-    expect world.lines[60].history == tallies.last_items(line.max_history)
+    tallies.push(world.families[60].tally)
+    expect world.families[60].history == tallies.last_items(family.max_history)
   }
 }
 

@@ -85,7 +85,7 @@ test "while it plays, b leaves the clock alone, and the boat lands as the genera
   expect visit.family() == [0, 0, 2, 0, 0] and visit.says("sailed 6 of")
 }
 
-test "neither everybody's ancestor nor a line that has ended sends anybody" {
+test "neither everybody's ancestor nor a family that has ended sends anybody" {
   var visit = Visit.new(seed: 5, keys: "n".repeat(17) + "b")
   expect visit.says("Adun of Dunu is everybody's ancestor")
   visit.press(right.repeat(3) + "b")

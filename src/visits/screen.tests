@@ -51,7 +51,7 @@ test "every part of the screen is about the chosen founder and the living genera
     })
 
     expect shows(screen, (chart_column, rows.panel), (columns - 1, rows.news), (edit part) => {
-      chart.draw(edit part, world.lines[founder].history, generation)
+      chart.draw(edit part, world.families[founder].history, generation)
     })
 
     expect visit.row(rows.news) == news.bulletin(world)
@@ -68,14 +68,15 @@ test "every part of the screen is about the chosen founder and the living genera
 
 test "the roll marks each founder's fate" {
   var visit = Visit.new(keys: "n".repeat(25))
-  lines = visit.exhibit.world.lines
+  families = visit.exhibit.world.families
   text = visit.text()
 
   // Each mark is in the legend once too.
-  expect text.count("•") - 1 == lines.count(family => family.fate == :spreading)
-  expect text.count("×") - 1 == lines.count(family => family.fate == :ended)
-  expect text.count("☼") - 1 == lines.count(family => family.is_ghost())
-  expect text.count("☼") + text.count("♦") - 2 == lines.count(family => family.fate == :universal)
+  expect text.count("•") - 1 == families.count(family => family.fate == :spreading)
+  expect text.count("×") - 1 == families.count(family => family.fate == :ended)
+  expect text.count("☼") - 1 == families.count(family => family.is_ghost())
+  expect text.count("☼") + text.count("♦") - 2
+    == families.count(family => family.fate == :universal)
 }
 
 test "whatever colors the terminal has, nothing is drawn in the color of its background" {

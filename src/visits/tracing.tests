@@ -133,7 +133,7 @@ test "the key that closes a trace does nothing else, and an arrow with Shift doe
   expect visit.text() == before and not visit.session.has_quit()
 }
 
-test "tracing a line that has ended changes neither the founder, the seas nor the history" {
+test "tracing a family that has ended changes neither the founder, the seas nor the history" {
   var visit = Visit.new(seed: 5, keys: "n".repeat(17) + right.repeat(3))
   expect visit.says("The line of Gilun of Dunu has ended")
   visit.press("t")

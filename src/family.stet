@@ -1,4 +1,5 @@
-// What has become of one founder's family.
+// What has become of one founder's family, which is all of their descendants. The screen calls it
+// their line, but in the code a line of descent is one chain of parents, as a trace shows.
 import ./genome { Founder }
 import ./person { Person }
 
@@ -34,21 +35,21 @@ pub spec fn is_true_fate(fate: Fate, founder: Founder, people: [Person]) -> Bool
 // An exhibit runs all day, so older tallies are forgotten.
 pub const max_history = 101
 
-pub type Line {
+pub type Family {
   pub readonly tally: Tally = Tally { descendants: 1, carriers: 1 },
   // The tallies of the latest generations, up to and including the living one.
   pub readonly history: List<Tally> = [],
   pub readonly fate: Fate = :spreading,
-  // The generation in which the line met its fate.
+  // The generation in which the family met its fate.
   pub readonly since: Size = 0,
   // The first generation in which nobody carried the founder's genes.
   pub readonly genes_lost_in: Size? = none,
 }
 
-pub fn Line.new() -> Line { Line {} }
+pub fn Family.new() -> Family { Family {} }
 
-// Brings the line up to date with the people of generation `number`.
-pub fn Line.record(edit self, founder: Founder, people: [Person], number: Size) {
+// Brings the family up to date with the people of generation `number`.
+pub fn Family.record(edit self, founder: Founder, people: [Person], number: Size) {
   require people.size > 0
   claim is_true_fate(@fate, founder, people)
   claim is_true_tally(@tally, founder, people)
@@ -77,4 +78,4 @@ pub fn Line.record(edit self, founder: Founder, people: [Person], number: Size) 
 }
 
 // A ghost is an ancestor of everyone, whose genes nobody carries.
-pub fn Line.is_ghost(self) -> Bool { @fate == :universal and @tally.carriers == 0 }
+pub fn Family.is_ghost(self) -> Bool { @fate == :universal and @tally.carriers == 0 }
