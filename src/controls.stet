@@ -6,7 +6,7 @@ import ./direction { Direction }
 import ./islands
 import ./roll
 
-pub fn handle_keys(edit exhibit: App, is_too_small: Bool, can_quit: Bool) {
+pub fn handle_keys(edit exhibit: App, is_too_small: Bool, is_in_gallery: Bool) {
   var is_key_pressed = false
 
   // An event for which this returns true goes no further.
@@ -17,12 +17,12 @@ pub fn handle_keys(edit exhibit: App, is_too_small: Bool, can_quit: Bool) {
     is_key_pressed = true
     exhibit.on_any_key()
     if not is_too_small and offer_to_page(edit exhibit, key, mods) { return true }
-    not can_quit and is_way_out(key, mods)
+    is_in_gallery and is_way_out(key, mods)
   })
 
   if is_too_small { close_hidden_page(edit exhibit, is_key_pressed) }
   handle_ordinary_keys(edit exhibit)
-  if can_quit and is_letter_pressed('q') { ui.quit() }
+  if not is_in_gallery and is_letter_pressed('q') { ui.quit() }
 }
 
 // Returns whether an open page kept the key to itself. It passes on Ctrl-C and the like.
@@ -64,17 +64,17 @@ fn is_letter_pressed(letter: Char) -> Bool {
 }
 
 // The keys that work now, and what each does.
-pub fn offered_keys(exhibit: App, can_quit: Bool) -> List<(Str, Str)> {
+pub fn offered_keys(exhibit: App, is_in_gallery: Bool) -> List<(Str, Str)> {
   match exhibit.page {
     some(:explanation) => [("Any key", "closes the explanation")]
     some(:trace(_)) => [("←↑↓→", "choose a person"), ("Any other key", "closes the trace")]
     some(:too_long_to_trace) => [("Any key but an arrow", "closes this message")]
-    none => ordinary_keys(exhibit.is_running, can_quit)
+    none => ordinary_keys(exhibit.is_running, is_in_gallery)
   }
 }
 
 // With q, these take all of 80 columns.
-fn ordinary_keys(is_running: Bool, can_quit: Bool) -> List<(Str, Str)> {
+fn ordinary_keys(is_running: Bool, is_in_gallery: Bool) -> List<(Str, Str)> {
   var keys: List<(Str, Str)> = [
     ("←↑↓→", "founder"),
     ("1-4", "seas"),
@@ -84,6 +84,6 @@ fn ordinary_keys(is_running: Bool, can_quit: Bool) -> List<(Str, Str)> {
     ("t", "trace"),
     ("?", "about"),
   ]
-  if can_quit { keys.push(("q", "quit")) }
+  if not is_in_gallery { keys.push(("q", "quit")) }
   keys
 }

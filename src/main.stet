@@ -12,24 +12,24 @@ import ./view
 
 // Generations pass on a chain of islands, until one founder is everybody's ancestor.
 data Options {
-  seed: u64?,     // start from this number, to get the same history again
-  exhibit: Bool,  // let no key end or suspend it, so that only a signal stops it
+  seed: u64?,           // start from this number, to get the same history again
+  is_in_gallery: Bool,  // let no key end or suspend it, so that only a signal stops it
 }
 
-Options is cli.Cli { seed as "--seed N", exhibit as "--exhibit" }
+Options is cli.Cli { seed as "--seed N", is_in_gallery as "--exhibit" }
 
 // How long the program has to finish after a signal such as SIGTERM.
 const time_to_stop = 5s
 
 // Takes over the terminal, runs the view until it ends, and then puts the terminal back.
-fn run_on_screen(edit app: App, can_quit: Bool) -> ui.Ending {
+fn run_on_screen(edit exhibit: App, is_in_gallery: Bool) -> ui.Ending {
   (ending, received) = terminal.full_screen(time_to_stop, screen => with ScreenIo = screen.io() {
     with keyboard.Silence = keyboard.SilenceTimer {}, ScreenIo = keyboard.PasteEnder {} {
       ui.run(
-        edit app,
+        edit exhibit,
         ui.Options { uses_mouse: false },
         (edit draft, edit provider) => with ui.View = edit provider {
-          view.show(edit draft, can_quit)
+          view.show(edit draft, is_in_gallery)
         },
       )
     }
@@ -42,8 +42,8 @@ fn run_on_screen(edit app: App, can_quit: Bool) -> ui.Ending {
 
 fn main() -> u8 {
   options = cli.read<Options>("everybodys-ancestor") catch e { return cli.report(e) }
-  var app = App.new(options.seed else Random.bytes(8).load_le64(0))
-  ending = run_on_screen(edit app, can_quit: not options.exhibit) catch e {
+  var exhibit = App.new(options.seed else Random.bytes(8).load_le64(0))
+  ending = run_on_screen(edit exhibit, options.is_in_gallery) catch e {
     return io.report(1, "everybodys-ancestor: can't use the terminal: {e}")
   }
 

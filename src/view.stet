@@ -26,26 +26,30 @@ const rows_around_panel = roll.rows + 5
 const years_per_generation = 25
 
 // This runs again after every key or timer, so change the state only inside a handler.
-// Unless `can_quit`, no key ends or suspends the program.
-pub fn show(edit exhibit: App, can_quit: Bool) {
-  claim if not can_quit { ui.quit never called }
+// In a gallery, no key ends or suspends the program.
+pub fn show(edit exhibit: App, is_in_gallery: Bool) {
+  claim if is_in_gallery { ui.quit never called }
 
   if ui.every("tick", app.tick) { exhibit.on_tick() }
 
   ui.with_size((columns, rows) => {
     is_too_small = columns < min_columns or rows < min_rows
-    controls.handle_keys(edit exhibit, is_too_small, can_quit)
+    controls.handle_keys(edit exhibit, is_too_small, is_in_gallery)
     if is_too_small {
-      way_out = if can_quit { ", or press q to quit" } else { "" }
+      way_out = if is_in_gallery { "" } else { ", or press q to quit" }
       ui.text("Please make the window at least {min_columns} by {min_rows}{way_out}.")
     } else {
-      ui.column(height: :fill, style: ink(palette.white), () => screen(exhibit, rows, can_quit))
+      ui.column(
+        height: :fill,
+        style: ink(palette.white),
+        () => screen(exhibit, rows, is_in_gallery),
+      )
       if exhibit.page == :explanation { about.show() }
     }
   })
 }
 
-fn screen(exhibit: App, rows: Size, can_quit: Bool) {
+fn screen(exhibit: App, rows: Size, is_in_gallery: Bool) {
   title(exhibit)
   ui.canvas((edit frame) => sea_map.draw(edit frame, exhibit))
   ui.canvas(height: :fixed(1), (edit frame) => sea_map.draw_labels(edit frame, exhibit.world.seas))
@@ -60,7 +64,7 @@ fn screen(exhibit: App, rows: Size, can_quit: Bool) {
     }
   })
 
-  key_line(exhibit, can_quit)
+  key_line(exhibit, is_in_gallery)
 }
 
 fn founders(exhibit: App, panel_rows: Size) {
@@ -106,9 +110,9 @@ fn show_banner(shown: Banner) {
   })
 }
 
-fn key_line(exhibit: App, can_quit: Bool) {
+fn key_line(exhibit: App, is_in_gallery: Bool) {
   var runs = List<Run>()
-  for (key, action) in controls.offered_keys(exhibit, can_quit) {
+  for (key, action) in controls.offered_keys(exhibit, is_in_gallery) {
     gap = if runs.is_empty() { "" } else { "  " }
     runs.push(Run { text: "{gap}{key}", style: bold(palette.white, palette.slate) })
     runs.push(Run { text: " {action}", style: ink(palette.gray, palette.slate) })

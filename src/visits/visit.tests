@@ -12,16 +12,16 @@ pub const right = "\x1b[C"
 pub const up = "\x1b[A"
 pub const down = "\x1b[B"
 
-pub data Visit { exhibit: App, session: ui.Session, can_quit: Bool }
+pub data Visit { exhibit: App, session: ui.Session, is_in_gallery: Bool }
 
 // Starts the exhibit, and presses these keys.
 pub fn Visit.new(
   size: (Int, Int) = (80, 24),
   seed: u64 = 1,
-  can_quit: Bool = true,
+  is_in_gallery: Bool = false,
   keys: Str = "",
 ) -> Visit {
-  var visit = Visit { exhibit: App.new(seed), session: ui.Session.new(size), can_quit }
+  var visit = Visit { exhibit: App.new(seed), session: ui.Session.new(size), is_in_gallery }
   _ = visit.frame()
   visit.press(keys)
   visit
@@ -53,7 +53,7 @@ pub fn Visit.resize(edit self, size: (Int, Int)) {
 
 pub fn Visit.frame(edit self) -> Frame {
   @session.render((edit provider) => with ui.View = edit provider {
-    view.show(edit @exhibit, @can_quit)
+    view.show(edit @exhibit, @is_in_gallery)
   })
 }
 

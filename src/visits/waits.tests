@@ -37,7 +37,7 @@ test "an explanation that's left open closes after a minute, and the history pla
 }
 
 test "a trace that's left open closes a minute after the last key, and the history plays" {
-  var visit = Visit.new(seed: 5, can_quit: false, keys: "nnnt")
+  var visit = Visit.new(seed: 5, is_in_gallery: true, keys: "nnnt")
   expect not visit.says("quit") and not visit.text().words().has("q")
   if each(false, true) {
     visit.wait(50s)
