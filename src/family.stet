@@ -46,7 +46,12 @@ pub type Family {
   pub readonly genes_lost_in: Size? = none,
 }
 
-pub fn Family.new() -> Family { Family {} }
+// A family as it starts, among the founders of generation 0.
+pub fn Family.new(founder: Founder, founders: [Person]) -> Family {
+  var family = Family {}
+  family.record(founder, founders, 0)
+  family
+}
 
 // Brings the family up to date with the people of generation `number`.
 pub fn Family.record(edit self, founder: Founder, people: [Person], number: Size) {

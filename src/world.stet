@@ -55,8 +55,7 @@ pub fn World.new(seed: u64) -> World {
 
   var rng = random.new(seed)
   living = Frozen.of(Generation.founders(edit rng))
-  var families = List.filled(population, Family.new())
-  for founder in 0..population { families[founder].record(founder, living.people, 0) }
+  families = List.filled_by(population, founder => Family.new(founder, living.people))
   World {
     number: 0,
     living,
