@@ -113,6 +113,8 @@ pub fn App.on_any_key(edit self) { @idle = 0s }
 
 pub fn App.on_tick(edit self) {
   spec starts_over = old @idle + tick >= start_over_after
+
+  // The minute is written out on purpose, so that a slip in `play_on_after` fails the proof.
   spec is_reading_time = old @idle + tick < 1m
 
   // A tick leaves the world alone or moves it on by one generation, so no news is skipped.

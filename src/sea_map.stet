@@ -88,7 +88,8 @@ fn Layout.figure(self, exhibit: App, place: Place) -> Figure {
   claim (result.kin == :carrier) == someone.genome.has_piece_of(exhibit.chosen)
   claim (result.kin != :unrelated) == someone.ancestors[exhibit.chosen]
 
-  // People stand on the island where they were born. A narrower map is never shown.
+  // People stand on the island where they were born. A narrower map is never shown. The 80 is
+  // written out on purpose, so that a slip in the view's `min_columns` can't weaken the claim.
   claim if result.voyage is none and @columns >= 80 {
     is_on_island(result.cell.0, island_of(place), @columns)
   }

@@ -35,6 +35,7 @@ pub type World {
     (family.genes_lost_in is none) == (family.tally.carriers > 0)
   }
   // The pedigree is kept for just 200 generations, and ends with the people who are alive.
+  // The 200 is written out on purpose, so that a slip in `last_traceable` fails the proof.
   claim (@pedigree is not none) == (@number <= 200)
   claim if @pedigree is some(kept) {
     kept.generations.size == @number + 1 and identical(kept.living(), @living.value)
