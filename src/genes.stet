@@ -39,27 +39,48 @@ spec fn pieces_from(founder: Founder, someone: Person) -> Int {
     + positions.count(at => has_piece(someone, at, Piece { founder, side: :second }))
 }
 
-// The pieces of the founder's own chromosomes that one person has, once or twice.
-fn inherited_pieces(someone: Person, founder: Founder) -> Lights {
-  claim shows_inheritance(result, someone, founder)
-  claim result.count() == pieces_from(founder, someone)
+// Whether the lights at a position are those that were on before, and those of this person.
+spec fn shows_addition(
+  lights: Lights,
+  before: Lights,
+  at: Int,
+  someone: Person,
+  founder: Founder,
+) -> Bool {
+  0 <= at < genome_size
+    and lights.first[at]
+      == (before.first[at] or has_piece(someone, at, Piece { founder, side: :first }))
+    and lights.second[at]
+      == (before.second[at] or has_piece(someone, at, Piece { founder, side: :second }))
+}
 
-  var lights = Lights {}
+// Also lights the founder's pieces that this person has, once or twice.
+fn Lights.add(edit self, someone: Person, founder: Founder) {
+  claim every at in 0..genome_size { shows_addition(self, old self, at, someone, founder) }
+
   for at in 0..genome_size {
-    invariant every done in 0..at { shows_survivors(lights, done, founder, [someone]) }
+    invariant every done in 0..at { shows_addition(self, old self, done, someone, founder) }
     invariant every later in at..genome_size {
-      not lights.first[later] and not lights.second[later]
+      @first[later] == (old @first)[later] and @second[later] == (old @second)[later]
     }
 
     for piece in [someone.genome.first[at], someone.genome.second[at]] {
       if piece.founder != founder { continue }
       match piece.side {
-        :first => lights.first[at] = true
-        :second => lights.second[at] = true
+        :first => @first[at] = true
+        :second => @second[at] = true
       }
     }
   }
+}
 
+// The pieces of the founder's own chromosomes that one person has.
+fn inherited_pieces(someone: Person, founder: Founder) -> Lights {
+  claim shows_inheritance(result, someone, founder)
+  claim result.count() == pieces_from(founder, someone)
+
+  var lights = Lights {}
+  lights.add(someone, founder)
   lights
 }
 
@@ -71,13 +92,7 @@ fn surviving_pieces(people: [Person], founder: Founder) -> Lights {
   for seen, someone in people {
     invariant every at in 0..genome_size { shows_survivors(lights, at, founder, people[..seen]) }
 
-    inherited = inherited_pieces(someone, founder)
-    for at in 0..genome_size {
-      invariant every done in 0..at { shows_survivors(lights, done, founder, people[..seen + 1]) }
-
-      lights.first[at] = lights.first[at] or inherited.first[at]
-      lights.second[at] = lights.second[at] or inherited.second[at]
-    }
+    lights.add(someone, founder)
   }
 
   lights
