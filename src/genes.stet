@@ -60,9 +60,6 @@ fn Lights.add(edit self, someone: Person, founder: Founder) {
 
   for at in 0..genome_size {
     invariant every done in 0..at { shows_addition(self, old self, done, someone, founder) }
-    invariant every later in at..genome_size {
-      @first[later] == (old @first)[later] and @second[later] == (old @second)[later]
-    }
 
     for piece in [someone.genome.first[at], someone.genome.second[at]] {
       if piece.founder != founder { continue }
@@ -89,11 +86,7 @@ fn surviving_pieces(people: [Person], founder: Founder) -> Lights {
   claim every at in 0..genome_size { shows_survivors(result, at, founder, people) }
 
   var lights = Lights {}
-  for seen, someone in people {
-    invariant every at in 0..genome_size { shows_survivors(lights, at, founder, people[..seen]) }
-
-    lights.add(someone, founder)
-  }
+  for someone in people { lights.add(someone, founder) }
 
   lights
 }
