@@ -1,9 +1,9 @@
 // After eight hours without a restart, every number is long, and nothing may be cut off. A sea
 // that's closed for most of that time makes the banner's dates long too.
-import ../test/kiosk { Kiosk, program }
+import ../test/kiosk { Kiosk }
 
 fn main() {
-  var kiosk = Kiosk.new("{program()}")
+  var kiosk = Kiosk.new()
   kiosk.press("2", until: "2 closed")
   kiosk.step(0, 10_000)
   kiosk.press("2", until: "2 open")

@@ -1,8 +1,8 @@
 // Sends boats in the last generation that can be traced, and in the next.
-import ./kiosk { Kiosk, program }
+import ./kiosk { Kiosk }
 
 fn main() {
-  var kiosk = Kiosk.new("{program()} --exhibit --seed 5")
+  var kiosk = Kiosk.new(is_in_gallery: true, seed: 5)
 
   // Closed seas keep the family on one island, however often b is pressed.
   kiosk.press("1234" + "bn".repeat(100), until: "Generation 100 ")

@@ -6,10 +6,16 @@ import extra/tui
 // `screen` is a terminal emulator, on which the program's output is played.
 pub type Kiosk { child: exec.Child, screen: tui.Pane }
 
-pub fn program() -> Setting { Env.get("PROGRAM") else panic("PROGRAM isn't set") }
+// Starts the program, and waits for its first screen.
+pub fn Kiosk.new(is_in_gallery: Bool = false, seed: Int? = none) -> Kiosk {
+  program = Env.get("PROGRAM") else panic("PROGRAM isn't set")
+  command: exec.Command = match (is_in_gallery, seed) {
+    (false, none) => "{program}"
+    (false, some(number)) => "{program} --seed {number}"
+    (true, none) => "{program} --exhibit"
+    (true, some(number)) => "{program} --exhibit --seed {number}"
+  }
 
-// Runs the command, and waits for its first screen.
-pub fn Kiosk.new(command: exec.Command) -> Kiosk {
   options = exec.Start {
     input: :terminal,
     output: :terminal,

@@ -1,8 +1,8 @@
 // Types into the built program, and checks what it draws.
-import ./kiosk { Kiosk, program }
+import ./kiosk { Kiosk }
 
 fn main() {
-  var kiosk = Kiosk.new("{program()}")
+  var kiosk = Kiosk.new()
   kiosk.press(" ", until: "Generation 1")
 
   // Close a sea, start over, and step through two hours' worth of generations.

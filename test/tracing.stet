@@ -1,12 +1,12 @@
 // Traces everybody in the longest history that allows it, and then goes one generation too far.
-import ./kiosk { Kiosk, program }
+import ./kiosk { Kiosk }
 
 const down = "\x1b[B"
 const left = "\x1b[D"
 const right = "\x1b[C"
 
 fn main() {
-  var kiosk = Kiosk.new("{program()} --exhibit --seed 5")
+  var kiosk = Kiosk.new(is_in_gallery: true, seed: 5)
   kiosk.step(0, 200)
   kiosk.press("t", until: "200 generations and 3 boats.")
 
