@@ -13,9 +13,8 @@ test "the screen announces a universal ancestor just when the map has nobody els
   var visit = Visit.new(), was_announced = false
   for _ in 0..40 {
     visit.press("n")
-    text = visit.text()
-    was_announced = text.contains("is everybody's ancestor")
-    expect was_announced == not text.contains("○")
+    was_announced = visit.says("is everybody's ancestor")
+    expect was_announced == not visit.says("○")
   }
 
   expect was_announced

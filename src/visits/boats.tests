@@ -1,7 +1,14 @@
 // Sending a boat with b.
 import ../islands
 import ../palette { bold }
+import ./parts { adun }
 import ./visit { Visit, left, right }
+
+// The column of the person aboard a boat that's just off each shore, at 80 by 24.
+const west_of_kesi = 34
+const east_of_kesi = 47
+const west_of_dunu = 50
+const east_of_dunu = 62
 
 // The column of each boat with a carrier aboard, at 80 by 24, and the boat as it's drawn.
 fn Visit.pink_boats(edit self) -> List<(Int, Text)> {
@@ -18,7 +25,7 @@ fn Visit.mark_at(edit self, cell: (Int, Int)) -> Char { @cells().at(cell.0, cell
 
 test "b puts the founder in a boat at once, and their children are born on the next island" {
   var visit = Visit.new(seed: 5, keys: "b")
-  expect visit.pink_boats() == [(50, "«◆")] and visit.family() == [0, 0, 0, 0, 0]
+  expect visit.pink_boats() == [(west_of_dunu, "«◆")] and visit.family() == [0, 0, 0, 0, 0]
   expect visit.says("Generation 0 ") and visit.says("Space play")
   visit.press("n")
   expect visit.family() == [0, 0, 2, 0, 0] and visit.has_bars(2, 2) and visit.says("sailed 6 of")
@@ -32,7 +39,7 @@ test "B sends the first descendant on the shore, and whoever was going that way 
   expect visit.says("The family lives on 1 island. Press b to send a boat.")
   visit.press("B")
   expect visit.says("The family lives on 1 island.") and not visit.offers_b()
-  expect visit.mark_at((58, 5)) == ' ' and visit.pink_boats() == [(50, "«◆")]
+  expect visit.mark_at((58, 5)) == ' ' and visit.pink_boats() == [(west_of_dunu, "«◆")]
   visit.press("n")
   expect visit.family() == [0, 0, 4, 3, 0] and visit.has_bars(7, 6) and visit.says("sailed 14 of")
 }
@@ -42,7 +49,7 @@ test "a sailor who was going to sail the other way gives that up" {
   expect visit.exhibit.world.living.voyages.has(islands.Voyage { traveler: 71, to: 3 })
   expect visit.mark_at((44, 5)) == '◆'
   visit.press("b")
-  expect visit.mark_at((44, 5)) == ' ' and visit.pink_boats() == [(34, "«◆")]
+  expect visit.mark_at((44, 5)) == ' ' and visit.pink_boats() == [(west_of_kesi, "«◆")]
   visit.press("n")
   expect visit.says("Adi of Kesi") and visit.family() == [0, 3, 6, 0, 0]
   expect visit.has_bars(9, 7) and visit.says("sailed 4 of")
@@ -80,7 +87,7 @@ test "while it plays, b leaves the clock alone, and the boat lands as the genera
   visit.press("b")
   expect visit.pink_boats().size == 1 and visit.says("Space pause")
   visit.wait(2400ms - wait)
-  expect visit.pink_boats() == [(47, "«◆")] and visit.says("Generation 0 ")
+  expect visit.pink_boats() == [(east_of_kesi, "«◆")] and visit.says("Generation 0 ")
   visit.wait(100ms)
   expect visit.family() == [0, 0, 2, 0, 0] and visit.says("sailed 6 of")
 }
@@ -96,11 +103,11 @@ test "neither everybody's ancestor nor a family that has ended sends anybody" {
 }
 
 test "b takes the other crossing if one is closed, and sends nobody if both are" {
-  expect Visit.new(seed: 5, keys: "3b").pink_boats() == [(62, "◆»")]
+  expect Visit.new(seed: 5, keys: "3b").pink_boats() == [(east_of_dunu, "◆»")]
   expect Visit.new(seed: 5, keys: "34b34nnn").text() == Visit.new(seed: 5, keys: "nnn").text()
 
   // A b that sent nobody hasn't used up the generation's boat.
-  expect Visit.new(seed: 5, keys: "34b3b").pink_boats() == [(50, "«◆")]
+  expect Visit.new(seed: 5, keys: "34b3b").pink_boats() == [(west_of_dunu, "«◆")]
 }
 
 test "closing its sea turns a sent boat back, until the sea is opened again" {
@@ -125,7 +132,7 @@ test "on an open page, b only closes it" {
 
 test "a trace brings a sent boat's sailor home, and they sail on when it closes" {
   var visit = Visit.new(seed: 5, keys: "bt")
-  expect visit.highlight() == (52, 5) and visit.pink_boats().is_empty()
+  expect visit.highlight() == adun and visit.pink_boats().is_empty()
   visit.press("x")
-  expect visit.pink_boats() == [(50, "«◆")]
+  expect visit.pink_boats() == [(west_of_dunu, "«◆")]
 }

@@ -26,12 +26,11 @@ test "an arrow that closes the explanation doesn't choose a founder" {
 
 test "the explanation gives each mark its meaning and its color" {
   var visit = Visit.new(keys: each("?", "h", "H"))
-  text = visit.text()
-  expect text.contains("120 people live on 5 islands")
-    and text.contains("use t to trace a living person")
-    and text.contains("b sends one of the family to a new island")
-  expect text.contains("◆ a descendant who carries a piece of the founder's chromosomes")
-  expect text.contains("● a descendant who carries none") and text.contains("○ not a descendant")
+  expect visit.says("120 people live on 5 islands")
+    and visit.says("use t to trace a living person")
+    and visit.says("b sends one of the family to a new island")
+  expect visit.says("◆ a descendant who carries a piece of the founder's chromosomes")
+  expect visit.says("● a descendant who carries none") and visit.says("○ not a descendant")
 
   legend =
     visit.cells().with_marks("◆●○").filter(found => { found.style.background == palette.slate })

@@ -40,3 +40,6 @@ pub const chart_column = 54
 
 // The columns of the panel at which its two chromosomes start, and how many pieces each has.
 pub const chromosomes = [(14, 21), (36, 15)]
+
+// The column and row where Adun of Dunu, whom seed 5 chooses, stands on the map at 80 by 24.
+pub const adun = (52, 5)

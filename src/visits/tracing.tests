@@ -1,6 +1,7 @@
 // The page that t opens.
 import ../cells { is_legible }
 import ../palette
+import ./parts { adun }
 import ./steps { Step, take_step }
 import ./visit { Visit, down, left, right, up }
 
@@ -25,7 +26,7 @@ fn Visit.traced_line(edit self) -> Text {
 
 test "a trace of the founder themselves, which Space closes without beginning the history" {
   var visit = Visit.new(seed: 5, keys: each("t", "T"))
-  expect visit.exhibit.highlighted() == visit.exhibit.chosen and visit.highlight() == (52, 5)
+  expect visit.exhibit.highlighted() == visit.exhibit.chosen and visit.highlight() == adun
   expect visit.says("They descend from 1 founder, and carry genes of 1.")
   expect visit.traced_line() == "Dunu ◆" and visit.says("Adun of Dunu: 0 generations and no boats.")
   expect visit.key_line() == "←↑↓→ choose a person  Any other key closes the trace"
