@@ -62,8 +62,8 @@ From the top, it has these parts:
 - The **chart**, to the right of the panel, shows the descendants and carriers of each generation.
 - The **line of news** is about all of the founders, and the last line lists the keys.
 
-Press n eight more times, and the banner says "Adun of Dunu is everybody's ancestor!" Then press t.
-That highlights somebody on Aru, and shows below the map how they descend from Adun:
+Within a minute, press n eight more times, and the banner says "Adun of Dunu is everybody's
+ancestor!" Then press t, which highlights somebody on Aru and shows how they descend from Adun:
 
 ```
     [●] This person descends from Adun of Dunu: 17 generations and 3 boats.
